@@ -18,6 +18,15 @@ pub spec fn has_chain(parents: [Size], body: Int) -> Bool {
   any chain: Chain { is_chain(parents, body, chain.bodies) }
 }
 
+pub fn chain_of(parents: [Size], body: Size) -> List<Size> {
+  proved require has_chain(parents, body)
+
+  claim is_chain(parents, body, result)
+
+  if body == center { return [body] }
+  [body] + chain_of(parents, parents[body])
+}
+
 // A body whose parents lead round in a loop, and never to the center.
 pub data Stranded { body: Size }
 

@@ -62,3 +62,16 @@ pub fn Course.orbit_at(self, at: Moment) -> Orbit {
 
   @transfers.filter(transfer => transfer.since <= at).max_by(transfer => transfer.since) else @first
 }
+
+pub proof fn same_until_next_transfer(course: Course, from: Moment, until: Moment) {
+  require every transfer in course.transfers {
+    (transfer.since <= from) == (transfer.since <= until)
+  }
+
+  claim course.orbit_at(from) == course.orbit_at(until)
+}
+
+// True if each of its parents is one of the first `count` bodies.
+pub fn Course.stays_among(self, count: Size) -> Bool {
+  @first.parent < count and @transfers.all(transfer => transfer.parent < count)
+}
