@@ -18,6 +18,7 @@ pub type Angle = Degrees where 0 <= it < 360
 pub data Point { x: Int, y: Int }
 
 pub fn Point.plus(self, other: Point) -> Point { Point { x: @x + other.x, y: @y + other.y } }
+pub fn Point.minus(self, other: Point) -> Point { Point { x: @x - other.x, y: @y - other.y } }
 
 pub data Orbit {
   parent: Size,  // The parent's position in its system's list of bodies.

@@ -1,0 +1,81 @@
+part of sight
+
+// A target isn't reported as covered while the line of sight to its middle is clear. That line
+// heads toward the front globe, and passes within a radius of its center.
+pub proof fn covering_blocks_the_middle(front: Globe, back: Globe) {
+  require disc_covers(front, back)
+
+  spec miss = exact_cross(front.center, back.center)
+  claim exact_dot(front.center, back.center) > 0
+  claim miss * miss <= front.radius * front.radius * exact_dot(back.center, back.center)
+
+  spec along = exact_dot(front.center, back.center)
+  lagrange(front.center, back.center)
+  middle_is_blocked(
+    along - front.radius * back.radius,
+    exact_edge(front),
+    exact_edge(back),
+    front.radius,
+    back.radius,
+  )
+}
+
+// A total eclipse is never missed: a globe covers whatever is dead in line with it, and doesn't
+// look larger.
+pub proof fn alignment_covers(front: Globe, back: Globe) {
+  require exact_edge(front) >= 0, looks_as_large(front, back)
+  require exact_cross(front.center, back.center) == 0, exact_dot(front.center, back.center) > 0
+
+  claim disc_covers(front, back)
+
+  spec along = exact_dot(front.center, back.center)
+  spec radii = front.radius * back.radius
+  lagrange(front.center, back.center)
+  prove exact_edge(back) >= 0
+  prove along * along >= radii * radii
+  root_is_monotone(radii, along)
+  slack_identity(front, back)
+}
+
+proof fn covering_is_within_reach(front: Globe, back: Globe) {
+  spec reach = front.radius * (back.center.x.abs() + back.center.y.abs())
+  claim if disc_covers(front, back) { exact_cross(front.center, back.center).abs() <= reach }
+
+  if disc_covers(front, back) {
+    covering_blocks_the_middle(front, back)
+    prove front.radius * front.radius * exact_dot(back.center, back.center) <= reach * reach
+    root_is_monotone(exact_cross(front.center, back.center).abs(), reach)
+  }
+}
+
+proof fn middle_is_blocked(slack: Int, front_edge: Int, back_edge: Int, front: Int, back: Int) {
+  require front > 0, back > 0, slack >= 0, front_edge >= 0
+  require back * back * front_edge <= front * front * back_edge
+  require slack * slack >= front_edge * back_edge
+
+  claim (slack + front * back) * (slack + front * back) >= front_edge * (back_edge + back * back)
+
+  prove slack * slack * (front * front) >= front_edge * back_edge * (front * front)
+  prove front_edge * (front * front * back_edge) >= front_edge * (back * back * front_edge)
+
+  root_is_monotone(front_edge * back, slack * front)
+  prove slack * front * back >= front_edge * back * back
+}
+
+proof fn root_is_monotone(a: Int, b: Int) {
+  require b >= 0, a * a <= b * b
+  claim a <= b
+}
+
+proof fn lagrange(a: Point, b: Point) {
+  claim exact_dot(a, b) * exact_dot(a, b) + exact_cross(a, b) * exact_cross(a, b)
+    == exact_dot(a, a) * exact_dot(b, b)
+}
+
+proof fn slack_identity(front: Globe, back: Globe) {
+  spec slack = exact_dot(front.center, back.center) - front.radius * back.radius
+  spec miss = exact_cross(front.center, back.center)
+  spec x = back.radius * front.center.x - front.radius * back.center.x
+  spec y = back.radius * front.center.y - front.radius * back.center.y
+  claim slack * slack + miss * miss == exact_edge(front) * exact_edge(back) + x * x + y * y
+}

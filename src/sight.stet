@@ -1,0 +1,115 @@
+// How a body looks to an eye at the origin, and whether one body hides another. Hiding is decided
+// in whole numbers, with no angles, so a graze isn't settled by how a sine was rounded.
+import big { Integer }
+import ./orbit { Point }
+
+part proofs/sight
+
+// A sphere, in meters from the eye.
+pub data Globe { center: Point, radius: Int } where radius > 0
+
+pub fn Globe.distance(self) -> Int {
+  F64(dot(@center, @center)).sqrt().round().to_int() else panic("a sky is under 2^63 meters wide")
+}
+
+// In degrees counterclockwise from the x axis. A globe that's centered on the eye has none.
+pub fn Globe.direction(self) -> F64? {
+  if @center == Point { x: 0, y: 0 } { return none }
+
+  degrees = F64(@center.y).atan2(F64(@center.x)).to_degrees()
+
+  // The remainder is for an angle so little below zero that the sum rounds to 360.
+  if degrees < 0.0 { (degrees + 360.0).floor_mod(360.0) } else { degrees }
+}
+
+// The angle from edge to edge, in degrees. From inside, a globe fills the sky.
+pub fn Globe.apparent_size(self) -> F64 {
+  if @surrounds_eye() { return 360.0 }
+  2.0 * F64(@radius).atan2(F64(@edge_squared()).sqrt()).to_degrees()
+}
+
+pub fn Globe.hides(self, target: Globe) -> Bool {
+  claim if @is_nearer_than(target) and disc_covers(self, target) { result }
+
+  // Unless the eye or the target is buried in it, that's the only way to hide something.
+  claim if result and not @surrounds_eye() and not @encloses(target) {
+    @is_nearer_than(target) and disc_covers(self, target)
+  }
+
+  @surrounds_eye() or @encloses(target) or (@is_nearer_than(target) and @covers(target))
+}
+
+// Comparing centers isn't enough. From a low orbit, a craft just over the horizon is nearer than
+// the planet's center, but it's beyond the planet's edge.
+pub fn Globe.is_nearer_than(self, other: Globe) -> Bool {
+  claim result
+    == (exact_dot(@center, @center) < exact_dot(other.center, other.center)
+      or exact_edge(self) < exact_edge(other))
+
+  dot(@center, @center) < dot(other.center, other.center) or @edge_squared() < other.edge_squared()
+}
+
+// True if the back disc is inside the front one, on the sky of an eye that's outside the front
+// globe. With angular radii F and B, and the angle S between their centers, that's S + B <= F. Here
+// it's sin B <= sin F and cos S >= cos(F - B), multiplied out.
+pub spec fn disc_covers(front: Globe, back: Globe) -> Bool {
+  slack = exact_dot(front.center, back.center) - front.radius * back.radius
+  exact_edge(front) >= 0
+    and looks_as_large(front, back)
+    and slack >= 0
+    and slack * slack >= exact_edge(front) * exact_edge(back)
+}
+
+pub spec fn looks_as_large(front: Globe, back: Globe) -> Bool {
+  back.radius * back.radius * exact_edge(front) <= front.radius * front.radius * exact_edge(back)
+}
+
+pub spec fn exact_dot(a: Point, b: Point) -> Int { a.x * b.x + a.y * b.y }
+pub spec fn exact_cross(a: Point, b: Point) -> Int { a.x * b.y - a.y * b.x }
+
+pub spec fn exact_edge(globe: Globe) -> Int {
+  exact_dot(globe.center, globe.center) - globe.radius * globe.radius
+}
+
+fn Globe.covers(self, back: Globe) -> Bool {
+  claim result == disc_covers(self, back)
+
+  slack = dot(@center, back.center) - i128(@radius) * back.radius
+  if slack < 0 or @surrounds_eye() { return false }
+
+  // Most pairs are far apart on the sky, and this spares them the big numbers.
+  reach = i128(@radius) * (back.center.x.abs() + back.center.y.abs())
+  if cross(@center, back.center).abs() > reach {
+    proof covering_is_within_reach(self, back)
+    return false
+  }
+
+  (front_edge, back_edge) = (@edge_squared(), back.edge_squared())
+  is_product_at_most(square(back.radius), front_edge, square(@radius), back_edge)
+    and is_product_at_most(front_edge, back_edge, slack, slack)
+}
+
+pub fn Globe.surrounds_eye(self) -> Bool {
+  claim result == (exact_edge(self) < 0)
+
+  @edge_squared() < 0
+}
+
+pub fn Globe.encloses(self, other: Globe) -> Bool {
+  apart = other.center.minus(@center)
+  @radius > other.radius and dot(apart, apart) <= square(@radius - other.radius)
+}
+
+// The square of the distance to the globe's visible edge. It's negative from inside.
+fn Globe.edge_squared(self) -> i128 { dot(@center, @center) - square(@radius) }
+
+fn dot(a: Point, b: Point) -> i128 { i128(a.x) * b.x + i128(a.y) * b.y }
+fn cross(a: Point, b: Point) -> i128 { i128(a.x) * b.y - i128(a.y) * b.x }
+fn square(n: Int) -> i128 { i128(n) * n }
+
+fn is_product_at_most(a: i128, b: i128, c: i128, d: i128) -> Bool {
+  claim result == (a * b <= c * d)
+
+  left = Integer.from_i128(a).mul(Integer.from_i128(b))
+  left.compare(Integer.from_i128(c).mul(Integer.from_i128(d))) <= 0
+}
