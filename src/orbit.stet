@@ -20,6 +20,12 @@ pub data Point { x: Int, y: Int }
 pub fn Point.plus(self, other: Point) -> Point { Point { x: @x + other.x, y: @y + other.y } }
 pub fn Point.minus(self, other: Point) -> Point { Point { x: @x - other.x, y: @y - other.y } }
 
+pub fn Point.is_within(self, reach: Int) -> Bool {
+  require reach >= 0
+
+  -reach <= @x <= reach and -reach <= @y <= reach
+}
+
 pub data Orbit {
   parent: Size,  // The parent's position in its system's list of bodies.
   radius: Radius,

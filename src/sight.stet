@@ -6,7 +6,8 @@ import ./orbit { Point }
 part proofs/sight
 
 // A sphere, in meters from the eye.
-pub data Globe { center: Point, radius: Int } where radius > 0
+pub data Globe { center: Point, radius: Int }
+  where 0 < radius <= 1 << 60 and center.is_within(1 << 61)
 
 pub fn Globe.distance(self) -> Int {
   F64(dot(@center, @center)).sqrt().round().to_int() else panic("a sky is under 2^63 meters wide")
@@ -29,25 +30,29 @@ pub fn Globe.apparent_size(self) -> F64 {
 }
 
 pub fn Globe.hides(self, target: Globe) -> Bool {
-  claim if @is_nearer_than(target) and disc_covers(self, target) { result }
+  claim result == obscures(self, target)
 
-  // Unless the eye or the target is buried in it, that's the only way to hide something.
-  claim if result and not @surrounds_eye() and not @encloses(target) {
-    @is_nearer_than(target) and disc_covers(self, target)
-  }
+  is_nearer_body =
+    dot(@center, @center) < dot(target.center, target.center) or @is_in_front_of(target)
+  @surrounds_eye() or @encloses(target) or (is_nearer_body and @covers(target))
+}
 
-  @surrounds_eye() or @encloses(target) or (@is_nearer_than(target) and @covers(target))
+// A target is hidden by a nearer globe that covers it, or by one that it or the eye is buried in.
+pub spec fn obscures(globe: Globe, target: Globe) -> Bool {
+  (is_nearer(globe, target) and disc_covers(globe, target))
+    or exact_edge(globe) < 0
+    or globe.encloses(target)
 }
 
 // Comparing centers isn't enough. From a low orbit, a craft just over the horizon is nearer than
 // the planet's center, but it's beyond the planet's edge.
-pub fn Globe.is_nearer_than(self, other: Globe) -> Bool {
-  claim result
-    == (exact_dot(@center, @center) < exact_dot(other.center, other.center)
-      or exact_edge(self) < exact_edge(other))
-
-  dot(@center, @center) < dot(other.center, other.center) or @edge_squared() < other.edge_squared()
+pub spec fn is_nearer(globe: Globe, other: Globe) -> Bool {
+  exact_dot(globe.center, globe.center) < exact_dot(other.center, other.center)
+    or exact_edge(globe) < exact_edge(other)
 }
+
+// Where two separate globes overlap on the sky, the one with the nearer edge is in front.
+pub fn Globe.is_in_front_of(self, other: Globe) -> Bool { @edge_squared() < other.edge_squared() }
 
 // True if the back disc is inside the front one, on the sky of an eye that's outside the front
 // globe. With angular radii F and B, and the angle S between their centers, that's S + B <= F. Here
@@ -89,11 +94,7 @@ fn Globe.covers(self, back: Globe) -> Bool {
     and is_product_at_most(front_edge, back_edge, slack, slack)
 }
 
-pub fn Globe.surrounds_eye(self) -> Bool {
-  claim result == (exact_edge(self) < 0)
-
-  @edge_squared() < 0
-}
+fn Globe.surrounds_eye(self) -> Bool { @edge_squared() < 0 }
 
 pub fn Globe.encloses(self, other: Globe) -> Bool {
   apart = other.center.minus(@center)

@@ -57,6 +57,11 @@ pub fn Sky.chain(self, body: Size, at: Moment) -> List<Size> {
   chains.chain_of(parents_at(@bodies, at), body)
 }
 
+// Returns the bodies that orbit, each after its parent at that moment.
+pub fn Sky.outward_order(self, at: Moment) -> List<Size> {
+  chains.outward_order(parents_at(@bodies, at)) catch _ { panic("a Sky has no loops") }
+}
+
 pub spec fn hangs_together(bodies: [Body], at: Moment) -> Bool {
   every body in 0..bodies.size { has_chain(parents_at(bodies, at), body) }
 }

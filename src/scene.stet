@@ -1,0 +1,139 @@
+// Where every body is at one moment, and what can be seen from each.
+import ./chains { center }
+import ./orbit { Degrees, Point }
+import ./sight { Globe }
+import ./sky { Body, Sky }
+
+// A globe for each of the sky's bodies, measured from the central one.
+pub type Scene { pub readonly globes: List<Globe> }
+  where globes.all(globe => globe.center.is_within(1 << 60))
+
+pub fn Scene.of(sky: Sky, at: Moment) -> Scene {
+  claim result.globes.size == sky.bodies.size
+  claim every i, body in sky.bodies { result.globes[i].radius == body.radius.units }
+  claim result.globes[center].center == Point { x: 0, y: 0 }
+  claim every body in 1..sky.bodies.size { is_on_orbit(sky.bodies, result.globes, body, at) }
+
+  order = sky.outward_order(at)
+  var globes =
+    sky.bodies.map(body => Globe { center: Point { x: 0, y: 0 }, radius: body.radius.units })
+  for done, body in order {
+    invariant globes.size == sky.bodies.size and globes[center].center == Point { x: 0, y: 0 }
+    invariant every i, each in sky.bodies { globes[i].radius == each.radius.units }
+    invariant every placed in order[..done] { is_on_orbit(sky.bodies, globes, placed, at) }
+
+    course = sky.bodies[body].course else panic("only the central body has no course")
+    current = course.orbit_at(at)
+    globes[body].center = globes[current.parent].center.plus(current.offset_at(at))
+  }
+
+  Scene { globes }
+}
+
+// The body is at its parent's place, plus the offset that its current orbit gives it.
+pub spec fn is_on_orbit(bodies: [Body], globes: [Globe], body: Int, at: Moment) -> Bool {
+  if not 0 <= body < min(bodies.size, globes.size) { return false }
+  course = bodies[body].course else return false
+  current = course.orbit_at(at)
+  parent = globes.get(current.parent) else return false
+  globes[body].center.x == parent.center.x + current.offset_at(at).x
+    and globes[body].center.y == parent.center.y + current.offset_at(at).y
+}
+
+// The smallest apparent size that an audience can make out.
+pub type MinSize = Degrees where 0 <= it <= 360
+
+pub const one_arcminute: MinSize = 0.016667
+
+pub data Sighting {
+  direction: F64?,  // In degrees, as is the size.
+  distance: Int,    // In meters, from center to center.
+  size: F64,
+  hidden_by: Size?,
+  is_too_small: Bool,
+}
+
+// A cue passes its check if this is true of its target.
+pub fn Sighting.is_visible(self) -> Bool { @hidden_by is none and not @is_too_small }
+
+// Looks from the center of the body `eye`, which doesn't block its own view.
+pub fn Scene.look(self, eye: Size, target: Size, min_size: MinSize) -> Sighting {
+  require eye < @globes.size, target < @globes.size
+
+  // A target that's covered by a nearer body isn't visible.
+  claim every other in 0..@globes.size {
+    if other != eye
+        and other != target
+        and sight.is_nearer(@seen_from(eye, other), @seen_from(eye, target))
+        and sight.disc_covers(@seen_from(eye, other), @seen_from(eye, target)) {
+      not result.is_visible()
+    }
+  }
+
+  // It's visible just when it's large enough, and nothing is in the way.
+  claim result.is_visible()
+    == (not result.size < F64(min_size.units) / 1e6 and @is_clear(eye, target))
+  claim if result.hidden_by is some(other) { @is_in_the_way(other, eye, target) }
+  claim result.distance == @seen_from(eye, target).distance()
+
+  globe = @seen_from(eye, target)
+  size = globe.apparent_size()
+  Sighting {
+    direction: globe.direction(),
+    distance: globe.distance(),
+    size,
+    hidden_by: @hider(eye, target),
+    is_too_small: size < F64(min_size.units) / 1e6,
+  }
+}
+
+pub proof fn distance_is_mutual(scene: Scene, one: Size, other: Size, min_size: MinSize) {
+  require one < scene.globes.size, other < scene.globes.size
+
+  claim if scene.look(one, other, min_size) returns there {
+    if scene.look(other, one, min_size) returns back { there.distance == back.distance }
+  }
+}
+
+pub fn Scene.seen_from(self, eye: Size, body: Size) -> Globe {
+  require eye < @globes.size, body < @globes.size
+
+  Globe { center: @globes[body].center.minus(@globes[eye].center), radius: @globes[body].radius }
+}
+
+pub spec fn Scene.is_in_the_way(self, other: Int, eye: Size, target: Size) -> Bool {
+  0 <= other < @globes.size
+    and eye < @globes.size
+    and target < @globes.size
+    and other != eye
+    and other != target
+    and sight.obscures(@seen_from(eye, other), @seen_from(eye, target))
+}
+
+pub spec fn Scene.is_clear(self, eye: Size, target: Size) -> Bool {
+  every other in 0..@globes.size { not @is_in_the_way(other, eye, target) }
+}
+
+// Of the bodies that hide the target, returns the one in front, since that's what the audience
+// sees.
+fn Scene.hider(self, eye: Size, target: Size) -> Size? {
+  require eye < @globes.size, target < @globes.size
+
+  claim (result is none) == @is_clear(eye, target)
+  claim if result is some(other) { @is_in_the_way(other, eye, target) }
+
+  wanted = @seen_from(eye, target)
+  var front: Size? = none
+  for other in 0..@globes.size {
+    invariant (front is none)
+      == every earlier in 0..other { not @is_in_the_way(earlier, eye, target) }
+    invariant if front is some(found) { @is_in_the_way(found, eye, target) }
+
+    globe = @seen_from(eye, other)
+    if other == eye or other == target { continue }
+    if front is some(found) and not globe.is_in_front_of(@seen_from(eye, found)) { continue }
+    if globe.hides(wanted) { front = other }
+  }
+
+  front
+}

@@ -1,0 +1,68 @@
+import ./orbit { Angle, Course, Orbit, Period, Radius }
+
+fn circling(parent: Size, radius: Radius, period: Period, angle: Angle = 0) -> Orbit {
+  Orbit { parent, radius, period, angle, since: Moment.epoch() }
+}
+
+const sun = 0
+const earth = 1
+const moon = 2
+const probe = 3
+
+// At the epoch there's a new moon. The probe leaves the moon for the sun 1,000 seconds later.
+fn solar_system(second: Int) -> Scene {
+  departure = Orbit { ..circling(sun, 1_000_000, 400, angle: 90), since: Moment.from_seconds(1000) }
+  bodies = [
+    Body { radius: 696_000 },
+    Body { radius: 6371, course: Course { first: circling(sun, 149_600_000, 31_558_150) } },
+    Body {
+      radius: 1737,
+      course: Course { first: circling(earth, 363_300, 2_360_592, angle: 180) },
+    },
+    Body {
+      radius: 0.002,
+      course: Course { first: circling(moon, 2000, 7000), transfers: [departure] },
+    },
+  ]
+
+  Scene.of(Sky.of(bodies), Moment.from_seconds(second))
+}
+
+test "a new moon eclipses the sun, and has moved off an hour later" {
+  eclipse = solar_system(0).look(earth, sun, one_arcminute)
+  expect eclipse.hidden_by == moon and not eclipse.is_visible()
+  expect eclipse.distance == 149_600_000_000 and eclipse.direction == 180.0
+  expect eclipse.size.is_near(0.5331, 1e-4)
+  expect solar_system(3600).look(earth, sun, one_arcminute).is_visible()
+}
+
+test "a probe is placed by three orbits, and after its transfer by one" {
+  expect solar_system(0).globes[probe].center == Point { x: 149_238_700_000, y: 0 }
+  expect solar_system(1000).globes[probe].center == Point { x: 0, y: 1_000_000_000 }
+}
+
+test "a target of just the least size can be seen" {
+  scene = Scene { globes: [globe(0, 1), globe(10, 10)] }
+  expect scene.look(0, 1, 180).is_visible()
+  expect scene.look(0, 1, 180.000001).is_too_small
+}
+
+fn globe(x: Int, radius: Int) -> Globe { Globe { center: Point { x, y: 0 }, radius } }
+
+test "of two bodies that hide a target, the one in front is named" {
+  (eye, near, far, target) = (globe(0, 5), globe(100, 10), globe(200, 50), globe(900, 1))
+  expect Scene { globes: [eye, target, near, far] }.look(0, 1, 0).hidden_by == 2
+  expect Scene { globes: [eye, target, far, near] }.look(0, 1, 0).hidden_by == 3
+}
+
+test "a thousand of the widest orbits, end to end, don't overflow" {
+  var bodies: List<Body> = [Body { radius: 1_000_000_000_000 }]
+  for parent in 0..999 {
+    course = Course { first: circling(parent, 1_000_000_000_000, 1, angle: 45) }
+    bodies.push(Body { radius: 500_000_000_000, course })
+  }
+
+  scene = Scene.of(Sky.of(bodies), Moment.epoch())
+  expect scene.look(0, 999, 0).hidden_by == 1 and scene.look(999, 0, 0).hidden_by == 998
+  expect (scene.look(0, 999, 0).distance - 999_000_000_000_000_000).abs() < 1000
+}
