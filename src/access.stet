@@ -64,4 +64,20 @@ pub Systems is row_ids.Table {
   fn column() -> row_ids.Column { Systems.whole().ids_in("id") }
 }
 
+pub fn systems(_: Presenter) -> sql.Rows<Systems> { Systems.rows().read_only() }
 pub fn systems_to_edit(_: Curator) -> sql.Writable<Systems, sql.Everyone> { Systems.rows() }
+
+pub type Bodies {}
+
+Bodies is tables.Shared {
+  name = "body"
+  fixed = ["system_id"]
+}
+
+pub Bodies is row_ids.Table {
+  Key = Int
+  fn column() -> row_ids.Column { Bodies.whole().ids_in("id") }
+}
+
+pub fn bodies(_: Presenter) -> sql.Rows<Bodies> { Bodies.rows().read_only() }
+pub fn bodies_to_edit(_: Curator) -> sql.Writable<Bodies, sql.Everyone> { Bodies.rows() }

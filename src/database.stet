@@ -30,5 +30,19 @@ pub Migrations is db.Schema {
           epoch timestamptz not null)
         """,
     ),
+    db.step(
+      "create_body",
+      """
+        create table body (
+          id bigserial primary key,
+          system_id bigint not null references system,
+          name text not null,
+          kind text not null check (kind in ('central', 'planet', 'moon', 'spacecraft')),
+          radius_km numeric(16, 3) not null check (radius_km > 0),
+          unique (system_id, id),
+          unique (system_id, name));
+        create unique index one_central_body on body (system_id) where kind = 'central'
+        """,
+    ),
   ]
 }

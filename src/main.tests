@@ -37,13 +37,27 @@ test "only admins hand out tokens, and a new token ends the last one" {
   })
 }
 
+const sol =
+  `{"name":"Sol","epoch":"2030-01-01T00:00:00Z","central_body":{"name":"Sun","radius_km":696000}}`
+
 test "only curators add systems, and each has its own name" {
   with_server(() => {
     (cora, pat) = (add_account("cora", "curator"), add_account("pat", "presenter"))
-    sol = `{"name":"Sol","epoch":"2030-01-01T00:00:00Z"}`
     expect anonymous().post("/systems", sol).status() == 401
     expect pat.post("/systems", sol).status() == 403
     expect cora.post("/systems", sol).text_at("name") == "Sol"
     expect cora.post("/systems", sol).text_at("code") == "name_taken"
+  })
+}
+
+test "a new system has just its central body, and anyone with an account can read it" {
+  with_server(() => {
+    id = admin().post("/systems", sol).int_at("id")
+    pat = add_account("pat", "presenter")
+    expect pat.get("/systems").text_at("items.0.name") == "Sol"
+    expect pat.get("/systems/{id}").json_at("bodies")
+      == `[{"id":1,"name":"Sun","kind":"central","radius_km":696000.000}]`
+    expect pat.get("/systems/{id + 1}").status() == 404
+    expect anonymous().get("/systems/{id}").status() == 401
   })
 }

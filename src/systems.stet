@@ -1,27 +1,42 @@
-// The routes for systems. Each is a sky of its own.
+// The routes for systems. Each is a sky of its own, around one central body.
 import error
 import json { Json }
-import sql { Row }
-import server/db { Tx }
+import server/db { Page, Tx }
 import server/http { Created }
+import server/owned
 import server/row_ids { Id }
 import server/verbs { Verbs }
-import ./access { Curator, Systems }
+import ./access { Curator, Presenter, Systems }
+import ./catalog { Body, Name, NewCenter, System }
 
-pub fn add_routes(edit router: http.Router<Text>) { router.change("POST /systems", add_system) }
+pub fn add_routes(edit router: http.Router<Text>) {
+  router.read("GET /systems", list_systems)
+  router.change("POST /systems", add_system)
+  router.query("GET /systems/:system_id", show_system)
+}
 
-type Name = Text where 1 <= it.char_count() <= 100
+fn list_systems(reader: Presenter, paging: owned.Wanted<100>) -> Page<System> {
+  db.page<System>(access.systems(reader), "id", paging.page())
+}
 
-// A body's first orbit gives its angle at the system's epoch.
-data NewSystem is Json { name: Name, epoch: Moment }
-data SystemRow is Json, Row { id: Id<Systems>, name: Text, epoch: Moment }
+data NewSystem is Json { name: Name, epoch: Moment, central_body: NewCenter }
+data WholeSystem is Json { id: Id<Systems>, name: Text, epoch: Moment, bodies: List<Body> }
 
-fn add_system(curator: Curator, edit tx: Tx, new: NewSystem) -> Created<SystemRow> {
-  added = tx.execute_one<SystemRow>("""
+fn whole(system: System, take bodies: List<Body>) -> WholeSystem {
+  WholeSystem { id: system.id, name: system.name, epoch: system.epoch, bodies }
+}
+
+fn add_system(curator: Curator, edit tx: Tx, new: NewSystem) -> Created<WholeSystem> {
+  system = tx.execute_one<System>("""
     insert into {access.systems_to_edit(curator)} (name, epoch) values ({new.name}, {new.epoch})
     on conflict (name) do nothing returning *
     """)
     else fail error.conflict("Another system has that name.", code: "name_taken")
 
-  Created(added)
+  Created(whole(system, [catalog.add_center(curator, edit tx, system.id, new.central_body)]))
+}
+
+fn show_system(reader: Presenter, edit tx: Tx, system_id: Id<Systems>) -> WholeSystem {
+  found = catalog.load(reader, edit tx, system_id)
+  whole(found.system, found.bodies)
 }
