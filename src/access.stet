@@ -81,3 +81,10 @@ pub Bodies is row_ids.Table {
 
 pub fn bodies(_: Presenter) -> sql.Rows<Bodies> { Bodies.rows().read_only() }
 pub fn bodies_to_edit(_: Curator) -> sql.Writable<Bodies, sql.Everyone> { Bodies.rows() }
+
+pub type Orbits {}
+Orbits is tables.Shared { name = "orbit" }
+
+pub fn orbits(_: Presenter) -> sql.Rows<Orbits> { Orbits.rows().read_only() }
+
+pub fn orbits_to_edit(_: Curator) -> sql.Writable<Orbits, sql.Everyone> { Orbits.rows() }

@@ -1,4 +1,4 @@
-// A system as curators enter it and as it's stored. Every write to its bodies is in this module.
+// A system as it's stored. Every write to its bodies is in this module.
 import error
 import json { Json }
 import sql { Row }
@@ -6,37 +6,149 @@ import server/db { Tx }
 import server/row
 import server/row_ids { Id }
 import ./access { Bodies, Curator, Presenter, Systems }
+import ./entry { Body, Kind, Name, NewBody, Transfer }
 import ./orbit { Radius }
 
-pub type Name = Text where 1 <= it.char_count() <= 100
+// Quotas for one system. See `orbit.Radius` before raising the first.
+pub const max_bodies = 1000
+pub const max_transfers = 2000
 
 // A body's first orbit gives its angle at the system's epoch.
 pub data System is Json, Row { id: Id<Systems>, name: Text, epoch: Moment }
 
-pub type Kind = central | planet | moon | spacecraft
-pub Kind is Json
-pub Kind is Row
-
-pub data Body is Json, Row { id: Id<Bodies>, name: Text, kind: Kind, radius_km: Radius }
-
 // The central body is first, and the rest are in the order they were added.
-pub data Catalog { system: System, bodies: List<Body> }
+pub type Catalog {
+  pub readonly system: System,
+  pub readonly bodies: List<Body>,
+  positions: Map<Id<Bodies>, Size>,
+}
 
+// Returns where the body is in `bodies`, or none if it isn't in this system.
+pub fn Catalog.position(self, id: Id<Bodies>) -> Size? { @positions.get(id) }
+
+pub fn Catalog.body(self, id: Id<Bodies>) -> Body { @bodies[error.found(@position(id))] }
+
+// Like `position`, for an id in one of a request's fields.
+pub fn Catalog.position_for(self, field: Str, id: Id<Bodies>) -> Size {
+  @position(id) else fail entry.invalid(field, "isn't a body of this system")
+}
+
+// ## Reading
+
+data BodyRow is Row { id: Id<Bodies>, name: Text, kind: Kind, radius_km: Radius }
+
+// A body's first orbit has no `starts_at`.
+data OrbitRow is Row {
+  system_id: Id<Systems>,
+  body_id: Id<Bodies>,
+  starts_at: Moment?,
+  orbit: entry.Orbit,
+}
+
+// Call this in a snapshot, or with the system locked, so that the two tables agree.
 pub fn load(reader: Presenter, edit tx: Tx, system_id: Id<Systems>) -> Catalog {
   system = error.found(tx.find<System>(access.systems(reader), system_id))
-  bodies = tx.all<Body>("""
+  body_rows = tx.all<BodyRow>("""
     select * from {access.bodies(reader)} where system_id = {system_id}
     order by kind <> 'central', id
     """)
+  orbit_rows = tx.all<OrbitRow>("""
+    select * from {access.orbits(reader)} where system_id = {system_id} order by starts_at
+    """)
 
-  Catalog { system, bodies }
+  var bodies = List<Body>(), positions = Map<Id<Bodies>, Size>()
+  for found in body_rows {
+    positions[found.id] = bodies.size
+    bodies.push(Body {
+      id: found.id,
+      name: found.name,
+      kind: found.kind,
+      radius_km: found.radius_km,
+    })
+  }
+
+  for found in orbit_rows {
+    edit body = bodies[positions.get(found.body_id) else panic("a foreign key has it")]
+    if found.starts_at is some(at) {
+      body.transfers.push(Transfer { at, orbit: found.orbit })
+    } else {
+      body.orbit = found.orbit
+    }
+  }
+
+  Catalog { system, bodies, positions }
 }
+
+// ## Writing
 
 pub data NewCenter is Json { name: Name, radius_km: Radius }
 
-pub fn add_center(curator: Curator, edit tx: Tx, system_id: Id<Systems>, new: NewCenter) -> Body {
-  row.required(tx.execute_one<Body>("""
+// This is for a system that was added in the same transaction.
+pub fn add_center(curator: Curator, edit tx: Tx, system_id: Id<Systems>, new: NewCenter) {
+  center = NewBody { name: new.name, kind: :central, radius_km: new.radius_km }
+  _ = insert_body(curator, edit tx, system_id, center)
+}
+
+pub fn add_body(curator: Curator, edit tx: Tx, system_id: Id<Systems>, new: NewBody) -> Body {
+  before = lock(curator, edit tx, system_id)
+  if new.kind is :central {
+    fail entry.invalid("kind", "a system has just one central body")
+  }
+
+  before.check_room_for(new)
+
+  id = insert_body(curator, edit tx, system_id, new)
+  insert_orbits(curator, edit tx, system_id, id, new)
+  load(curator.caller, edit tx, system_id).body(id)
+}
+
+// Has a system's writers take turns, so that what one checks is still true when it commits.
+fn lock(curator: Curator, edit tx: Tx, system_id: Id<Systems>) -> Catalog {
+  _ = error.found(tx.find_for_update<System>(access.systems_to_edit(curator), system_id))
+  load(curator.caller, edit tx, system_id)
+}
+
+fn Catalog.check_room_for(self, new: NewBody) {
+  new.validate()
+  if new.orbit is some(first) { _ = @position_for("orbit.parent_id", first.parent_id) }
+  for i, transfer in new.transfers {
+    _ = @position_for("transfers[{i}].orbit.parent_id", transfer.orbit.parent_id)
+  }
+
+  if @bodies.any(body => body.name == new.name) {
+    fail error.conflict("Another body has that name.", code: "name_taken")
+  }
+
+  if @bodies.size >= max_bodies {
+    fail error.conflict("A system may have {max_bodies} bodies.", code: "quota")
+  }
+
+  if @bodies.sum(body => body.transfers.size) + new.transfers.size > max_transfers {
+    fail error.conflict("A system may have {max_transfers} transfers.", code: "quota")
+  }
+}
+
+fn insert_body(curator: Curator, edit tx: Tx, system_id: Id<Systems>, new: NewBody) -> Id<Bodies> {
+  row.required(tx.execute_one<Id<Bodies>>("""
     insert into {access.bodies_to_edit(curator)} (system_id, name, kind, radius_km)
-    values ({system_id}, {new.name}, {Kind.central}, {new.radius_km}) returning *
+    values ({system_id}, {new.name}, {new.kind}, {new.radius_km}) returning id
     """))
+}
+
+fn insert_orbits(
+  curator: Curator,
+  edit tx: Tx,
+  system_id: Id<Systems>,
+  body_id: Id<Bodies>,
+  new: NewBody,
+) {
+  var rows = new.transfers.map(transfer => {
+    OrbitRow { system_id, body_id, starts_at: transfer.at, orbit: transfer.orbit }
+  })
+
+  if new.orbit is some(orbit) {
+    rows.push(OrbitRow { system_id, body_id, starts_at: none, orbit })
+  }
+
+  _ = tx.insert_all(access.orbits_to_edit(curator), rows)
 }

@@ -44,5 +44,25 @@ pub Migrations is db.Schema {
         create unique index one_central_body on body (system_id) where kind = 'central'
         """,
     ),
+    // A body's first orbit has no starts_at, and each of the others is a transfer.
+    db.step(
+      "create_orbit",
+      """
+        create table orbit (
+          system_id bigint not null,
+          body_id bigint not null,
+          starts_at timestamptz,
+          parent_id bigint not null,
+          radius_km numeric(16, 3) not null check (radius_km > 0),
+          period_seconds bigint not null check (period_seconds > 0),
+          angle_degrees numeric(9, 6) not null,
+          is_clockwise boolean not null,
+          foreign key (system_id, body_id) references body (system_id, id),
+          foreign key (system_id, parent_id) references body (system_id, id),
+          unique (system_id, body_id, starts_at));
+        create unique index one_first_orbit on orbit (body_id) where starts_at is null;
+        create index orbit_by_parent on orbit (system_id, parent_id)
+        """,
+    ),
   ]
 }

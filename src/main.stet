@@ -10,12 +10,14 @@ import server/db { Db, Tx }
 import server/http
 import ./access { Role }
 import ./accounts
+import ./bodies
 import ./database
 import ./systems
 
 fn add_routes(edit router: http.Router<Text>) {
   accounts.add_routes(edit router)
   systems.add_routes(edit router)
+  bodies.add_routes(edit router)
   router.health("/healthz", () => true)
 }
 

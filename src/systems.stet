@@ -7,7 +7,8 @@ import server/owned
 import server/row_ids { Id }
 import server/verbs { Verbs }
 import ./access { Curator, Presenter, Systems }
-import ./catalog { Body, Name, NewCenter, System }
+import ./catalog { NewCenter, System }
+import ./entry { Body, Name }
 
 pub fn add_routes(edit router: http.Router<Text>) {
   router.read("GET /systems", list_systems)
@@ -22,10 +23,6 @@ fn list_systems(reader: Presenter, paging: owned.Wanted<100>) -> Page<System> {
 data NewSystem is Json { name: Name, epoch: Moment, central_body: NewCenter }
 data WholeSystem is Json { id: Id<Systems>, name: Text, epoch: Moment, bodies: List<Body> }
 
-fn whole(system: System, take bodies: List<Body>) -> WholeSystem {
-  WholeSystem { id: system.id, name: system.name, epoch: system.epoch, bodies }
-}
-
 fn add_system(curator: Curator, edit tx: Tx, new: NewSystem) -> Created<WholeSystem> {
   system = tx.execute_one<System>("""
     insert into {access.systems_to_edit(curator)} (name, epoch) values ({new.name}, {new.epoch})
@@ -33,10 +30,16 @@ fn add_system(curator: Curator, edit tx: Tx, new: NewSystem) -> Created<WholeSys
     """)
     else fail error.conflict("Another system has that name.", code: "name_taken")
 
-  Created(whole(system, [catalog.add_center(curator, edit tx, system.id, new.central_body)]))
+  catalog.add_center(curator, edit tx, system.id, new.central_body)
+  Created(show_system(curator.caller, edit tx, system.id))
 }
 
 fn show_system(reader: Presenter, edit tx: Tx, system_id: Id<Systems>) -> WholeSystem {
   found = catalog.load(reader, edit tx, system_id)
-  whole(found.system, found.bodies)
+  WholeSystem {
+    id: system_id,
+    name: found.system.name,
+    epoch: found.system.epoch,
+    bodies: found.bodies,
+  }
 }

@@ -1,0 +1,25 @@
+// The routes for a system's bodies.
+import server/db { Tx }
+import server/http { Created }
+import server/row_ids { Id }
+import server/verbs { Verbs }
+import ./access { Bodies, Curator, Presenter, Systems }
+import ./catalog
+import ./entry { Body, NewBody }
+
+pub fn add_routes(edit router: http.Router<Text>) {
+  router.query("GET /systems/:system_id/bodies/:id", show_body)
+
+  // One spacecraft may have all of a system's transfers.
+  router.with(http.Options { max_body: 1 << 20 }, group => {
+    group.change("POST /systems/:system_id/bodies", add_body)
+  })
+}
+
+fn show_body(reader: Presenter, edit tx: Tx, system_id: Id<Systems>, id: Id<Bodies>) -> Body {
+  catalog.load(reader, edit tx, system_id).body(id)
+}
+
+fn add_body(curator: Curator, edit tx: Tx, system_id: Id<Systems>, new: NewBody) -> Created<Body> {
+  Created(catalog.add_body(curator, edit tx, system_id, new))
+}
