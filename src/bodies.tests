@@ -1,4 +1,5 @@
 import keys
+import tasks
 import server/scenarios { kill, start }
 import ./fixtures {
   add_account, add_system, admin, body_json, orbit_json, transfer_json, with_server,
@@ -63,5 +64,76 @@ test "a retry doesn't add a body twice, even if a reply is lost" {
     _ = simulate(only: [:lost_reply], () => client.post("{sol.path()}/bodies", mars))
     expect client.post("{sol.path()}/bodies", mars).status() == 201
     expect admin().get(sol.path()).int_at("bodies.size") == 2
+  })
+}
+
+fn craft(name: Str, parent: Int, transfers: [(Str, Int)] = []) -> Text {
+  listed = transfers.map(((time, next)) => transfer_json(time, orbit_json(next)))
+  body_json(name, "spacecraft", 1, orbit_json(parent), listed)
+}
+
+test "a change that makes a loop at any moment is refused, and leaves no trace" {
+  with_server(() => {
+    sol = add_system()
+    ship = sol.add(craft("Ship", sol.sun))
+    probe = sol.add(craft("Probe", ship, [("02:00:00", sol.sun)]))
+    before = admin().get(sol.path()).body
+
+    expect sol.replace(ship, craft("Ark", ship)).text_at("error")
+      == "Body {ship} would be in a loop of parents from the start."
+    early = sol.replace(ship, craft("Ark", sol.sun, [("01:59:59.999999", probe)]))
+    expect early.status() == 409 and early.text_at("code") == "loop"
+    expect early.text_at("error").contains("at 2030-01-01T01:59:59.999999Z")
+    expect admin().get(sol.path()).body == before
+
+    expect sol.replace(ship, craft("Ark", sol.sun, [("02:00:00", probe)])).text_at("name") == "Ark"
+
+    // Now the probe's transfer is all that prevents a loop.
+    expect sol.replace(probe, craft("Probe", ship)).text_at("code") == "loop"
+  })
+}
+
+test "when three changes at once would close a loop, just two are saved" {
+  with_server(() => {
+    sol = add_system()
+    ids = [0, 1, 2].map(i => sol.add(craft("{i}", sol.sun)))
+    statuses = simulate(only: [], () => tasks.map_index(3, i => {
+      sol.replace(ids[i], craft("{i}", ids[(i + 1) % 3])).status()
+    }))
+
+    expect statuses.sorted() == [200, 200, 409]
+  })
+}
+
+test "the central body can be renamed, but stays central" {
+  with_server(() => {
+    sol = add_system()
+    mars = sol.add(body_json("Mars", "planet", 5, orbit_json(sol.sun)))
+    expect sol.replace(sol.sun, body_json("Helios", "central", 7, "null")).text_at("name")
+      == "Helios"
+    expect sol.replace(sol.sun, body_json("Mars", "central", 7, "null")).text_at("code")
+      == "name_taken"
+    expect sol.replace(sol.sun, body_json("Sun", "central", 7, orbit_json(mars))).status() == 400
+    expect sol.replace(sol.sun, craft("Sun", mars)).status() == 400
+    expect sol.replace(mars, body_json("Mars", "central", 5, "null")).status() == 400
+    expect add_system("Other").replace(mars, craft("Mars", sol.sun)).status() == 404
+  })
+}
+
+test "a body can't be deleted while anything ever circles it" {
+  with_server(() => {
+    sol = add_system()
+    (first, later) = (sol.add(craft("First", sol.sun)), sol.add(craft("Later", sol.sun)))
+    probe = sol.add(craft("Probe", first, [("02:00:00", later)]))
+    for id in [sol.sun, first, later] {
+      expect admin().delete("{sol.path()}/bodies/{id}").text_at("code") == "in_use"
+    }
+
+    expect admin().delete("{add_system("Other").path()}/bodies/{probe}").status() == 404
+    for id in [probe, first, later] {
+      expect admin().delete("{sol.path()}/bodies/{id}").status() == 204
+    }
+
+    expect admin().delete("{sol.path()}/bodies/{sol.sun}").text_at("code") == "in_use"
   })
 }

@@ -7,7 +7,8 @@ import server/row
 import server/row_ids { Id }
 import ./access { Bodies, Curator, Presenter, Systems }
 import ./entry { Body, Kind, Name, NewBody, Transfer }
-import ./orbit { Radius }
+import ./orbit { Course, Radius }
+import ./sky { Adrift, Sky }
 
 // Quotas for one system. See `orbit.Radius` before raising the first.
 pub const max_bodies = 1000
@@ -31,6 +32,43 @@ pub fn Catalog.body(self, id: Id<Bodies>) -> Body { @bodies[error.found(@positio
 // Like `position`, for an id in one of a request's fields.
 pub fn Catalog.position_for(self, field: Str, id: Id<Bodies>) -> Size {
   @position(id) else fail entry.invalid(field, "isn't a body of this system")
+}
+
+// ## The sky
+// Its bodies have the same positions as the catalog's.
+
+pub fn Catalog.sky(self) -> Sky {
+  Sky.of(@sky_bodies()) catch _ { panic("every change to a system is checked for loops") }
+}
+
+fn Catalog.check_chains(self) {
+  _ = Sky.of(@sky_bodies()) catch Adrift { body, at } {
+    id = @bodies[body].id.value
+    when: error.Sentence = if at == sky.beginning_of_time { "from the start" } else { "at {at}" }
+    fail error.conflict("Body {id} would be in a loop of parents {when}.", code: "loop")
+  }
+}
+
+fn Catalog.sky_bodies(self) -> List<sky.Body> {
+  @bodies.map(body => {
+    first = body.orbit else return sky.Body { radius: body.radius_km }
+    transfers = body.transfers.map(transfer => @sky_orbit(transfer.orbit, transfer.at))
+    sky.Body {
+      radius: body.radius_km,
+      course: Course { first: @sky_orbit(first, @system.epoch), transfers },
+    }
+  })
+}
+
+fn Catalog.sky_orbit(self, entered: entry.Orbit, since: Moment) -> orbit.Orbit {
+  orbit.Orbit {
+    parent: @position(entered.parent_id) else panic("a foreign key keeps a parent in its system"),
+    radius: entered.radius_km,
+    period: entered.period_seconds,
+    angle: entered.angle_degrees,
+    since,
+    is_clockwise: entered.is_clockwise,
+  }
 }
 
 // ## Reading
@@ -95,11 +133,45 @@ pub fn add_body(curator: Curator, edit tx: Tx, system_id: Id<Systems>, new: NewB
     fail entry.invalid("kind", "a system has just one central body")
   }
 
-  before.check_room_for(new)
+  before.check_room_for(new, replacing: none)
 
   id = insert_body(curator, edit tx, system_id, new)
-  insert_orbits(curator, edit tx, system_id, id, new)
-  load(curator.caller, edit tx, system_id).body(id)
+  set_orbits(curator, edit tx, system_id, id, new)
+}
+
+pub fn replace_body(
+  curator: Curator,
+  edit tx: Tx,
+  system_id: Id<Systems>,
+  id: Id<Bodies>,
+  new: NewBody,
+) -> Body {
+  before = lock(curator, edit tx, system_id)
+  if (before.body(id).kind is :central) != (new.kind is :central) {
+    fail entry.invalid("kind", "a system keeps its one central body")
+  }
+
+  before.check_room_for(new, replacing: id)
+
+  tx.must_change("""
+    update {access.bodies_to_edit(curator)}
+    set name = {new.name}, kind = {new.kind}, radius_km = {new.radius_km} where id = {id}
+    """)
+  set_orbits(curator, edit tx, system_id, id, new)
+}
+
+pub fn delete_body(curator: Curator, edit tx: Tx, system_id: Id<Systems>, id: Id<Bodies>) {
+  before = lock(curator, edit tx, system_id)
+  if before.body(id).kind is :central {
+    fail error.conflict("The central body only goes with its system.", code: "in_use")
+  }
+
+  if before.bodies.first_where(body => body.ever_circles(id)) is some(child) {
+    fail error.conflict("Body {child.id.value} circles it.", code: "in_use")
+  }
+
+  delete_orbits(curator, edit tx, system_id, id)
+  tx.must_change("delete from {access.bodies_to_edit(curator)} where id = {id}")
 }
 
 // Has a system's writers take turns, so that what one checks is still true when it commits.
@@ -108,22 +180,23 @@ fn lock(curator: Curator, edit tx: Tx, system_id: Id<Systems>) -> Catalog {
   load(curator.caller, edit tx, system_id)
 }
 
-fn Catalog.check_room_for(self, new: NewBody) {
+fn Catalog.check_room_for(self, new: NewBody, replacing: Id<Bodies>?) {
   new.validate()
   if new.orbit is some(first) { _ = @position_for("orbit.parent_id", first.parent_id) }
   for i, transfer in new.transfers {
     _ = @position_for("transfers[{i}].orbit.parent_id", transfer.orbit.parent_id)
   }
 
-  if @bodies.any(body => body.name == new.name) {
+  others = @bodies.filter(body => body.id != replacing)
+  if others.any(body => body.name == new.name) {
     fail error.conflict("Another body has that name.", code: "name_taken")
   }
 
-  if @bodies.size >= max_bodies {
+  if others.size >= max_bodies {
     fail error.conflict("A system may have {max_bodies} bodies.", code: "quota")
   }
 
-  if @bodies.sum(body => body.transfers.size) + new.transfers.size > max_transfers {
+  if others.sum(body => body.transfers.size) + new.transfers.size > max_transfers {
     fail error.conflict("A system may have {max_transfers} transfers.", code: "quota")
   }
 }
@@ -135,20 +208,33 @@ fn insert_body(curator: Curator, edit tx: Tx, system_id: Id<Systems>, new: NewBo
     """))
 }
 
-fn insert_orbits(
+// Only this gives a body parents. It checks the whole system as it's then stored, and a failure
+// undoes the transaction.
+fn set_orbits(
   curator: Curator,
   edit tx: Tx,
   system_id: Id<Systems>,
   body_id: Id<Bodies>,
   new: NewBody,
-) {
+) -> Body {
   var rows = new.transfers.map(transfer => {
     OrbitRow { system_id, body_id, starts_at: transfer.at, orbit: transfer.orbit }
   })
 
-  if new.orbit is some(orbit) {
-    rows.push(OrbitRow { system_id, body_id, starts_at: none, orbit })
+  if new.orbit is some(first) {
+    rows.push(OrbitRow { system_id, body_id, starts_at: none, orbit: first })
   }
 
+  delete_orbits(curator, edit tx, system_id, body_id)
   _ = tx.insert_all(access.orbits_to_edit(curator), rows)
+
+  after = load(curator.caller, edit tx, system_id)
+  after.check_chains()
+  after.body(body_id)
+}
+
+fn delete_orbits(curator: Curator, edit tx: Tx, system_id: Id<Systems>, body_id: Id<Bodies>) {
+  tx.execute("""
+    delete from {access.orbits_to_edit(curator)} where system_id = {system_id} and body_id = {body_id}
+    """)
 }

@@ -39,6 +39,10 @@ pub data Body is Json {
   transfers: List<Transfer> = [],
 }
 
+pub fn Body.ever_circles(self, parent: Id<Bodies>) -> Bool {
+  @orbit?.parent_id == parent or @transfers.any(transfer => transfer.orbit.parent_id == parent)
+}
+
 // Makes the checks that don't depend on any other body.
 pub fn NewBody.validate(self) {
   if (@kind is :central) != (@orbit is none) {

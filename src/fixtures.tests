@@ -3,7 +3,7 @@
 import json
 import keys { FakeKeys }
 import server/db { Schema }
-import server/scenarios { TestClient, as_user }
+import server/scenarios { Reply, TestClient, as_user }
 import server/test_db
 import ./database
 import ./main
@@ -71,4 +71,8 @@ pub fn TestSystem.path(self) -> Text { "/systems/{@id}" }
 
 pub fn TestSystem.add(self, body: Str) -> Int {
   admin().post("{@path()}/bodies", body).int_at("id")
+}
+
+pub fn TestSystem.replace(self, id: Int, body: Str) -> Reply {
+  admin().put("{@path()}/bodies/{id}", body)
 }
