@@ -24,6 +24,8 @@ pub fn chain_of(parents: [Size], body: Size) -> List<Size> {
   claim is_chain(parents, body, result)
 
   if body == center { return [body] }
+
+  // allow(may-not-terminate): the body has a chain, and each call is a link further along it.
   [body] + chain_of(parents, parents[body])
 }
 

@@ -13,11 +13,13 @@ import ./accounts
 import ./bodies
 import ./database
 import ./systems
+import ./views
 
 fn add_routes(edit router: http.Router<Text>) {
   accounts.add_routes(edit router)
   systems.add_routes(edit router)
   bodies.add_routes(edit router)
+  views.add_routes(edit router)
   router.health("/healthz", () => true)
 }
 

@@ -1,0 +1,89 @@
+// The routes that say how things stand at one moment.
+import error
+import json { Json }
+import server/db
+import server/http
+import server/row_ids { Id }
+import server/verbs { Verbs }
+import ./access { Bodies, Presenter, Systems }
+import ./catalog { Catalog }
+import ./orbit { Kilometers }
+import ./scene { MinSize, Scene, Sighting }
+
+pub fn add_routes(edit router: http.Router<Text>) {
+  router.read("GET /systems/:system_id/view", show_view)
+  router.read("GET /systems/:system_id/bodies/:id/chain", show_chain)
+}
+
+pub data Named { id: Id<Bodies>, name: Text }
+
+fn named(system: Catalog, body: Size) -> Named {
+  Named { id: system.bodies[body].id, name: system.bodies[body].name }
+}
+
+pub data Appearance {
+  body: Named,
+  direction_degrees: F64?,
+  distance_km: Kilometers,
+  size_degrees: F64,
+  hidden_by: Named?,
+  is_too_small: Bool,
+}
+
+pub Appearance is Json { writes_null = true }
+
+pub fn appearance(system: Catalog, target: Size, sighting: Sighting) -> Appearance {
+  Appearance {
+    body: named(system, target),
+    direction_degrees: sighting.direction,
+    distance_km: Kilometers.units(sighting.distance),
+    size_degrees: sighting.size,
+    hidden_by: sighting.hidden_by.map(other => named(system, other)),
+    is_too_small: sighting.is_too_small,
+  }
+}
+
+data ViewQuery is http.Query {
+  from: Id<Bodies>,
+  at: Moment,
+  min_size_degrees: MinSize = scene.one_arcminute,
+}
+
+data View is Json { from: Named, at: Moment, bodies: List<Appearance> }
+
+fn show_view(
+  reader: Presenter,
+  request: http.Request,
+  system_id: Id<Systems>,
+  query: ViewQuery,
+) -> View {
+  system = db.snapshot(tx => catalog.load(reader, edit tx, system_id))
+  eye = system.position_for("from", query.from)
+  request.compute(() => {
+    now = Scene.of(system.sky(), query.at)
+    var bodies = List<Appearance>()
+    for target in 0..system.bodies.size {
+      if target != eye {
+        bodies.push(appearance(system, target, now.look(eye, target, query.min_size_degrees)))
+      }
+    }
+
+    View { from: named(system, eye), at: query.at, bodies }
+  })
+}
+
+data ChainQuery is http.Query { at: Moment }
+data Chain is Json { at: Moment, chain: List<Named> }
+
+fn show_chain(
+  reader: Presenter,
+  request: http.Request,
+  system_id: Id<Systems>,
+  id: Id<Bodies>,
+  query: ChainQuery,
+) -> Chain {
+  system = db.snapshot(tx => catalog.load(reader, edit tx, system_id))
+  body = error.found(system.position(id))
+  chain = request.compute(() => system.sky().chain(body, query.at))
+  Chain { at: query.at, chain: chain.map(link => named(system, link)) }
+}
