@@ -1,10 +1,12 @@
 // Who is calling, and which rows they may reach. A statement takes each table from one of these
 // functions, and the library adds the owner's condition, so a handler can't forget it.
 
+import error
 import json { Json }
 import keys
 import sql { Row }
 import server/auth
+import server/db { Tx }
 import server/http { SignedIn, Staff }
 import server/row_ids { Id }
 import server/tables
@@ -43,6 +45,10 @@ pub fn sign_in(request: http.SignInRequest, admin_token: keys.Key) -> auth.SignI
   })
 }
 
+pub fn account_id(caller: Presenter) -> Int {
+  caller.id.to_int() else panic("sign_in gives an account's number")
+}
+
 // ## Tables
 
 pub type Accounts {}
@@ -67,6 +73,11 @@ pub Systems is row_ids.Table {
 pub fn systems(_: Presenter) -> sql.Rows<Systems> { Systems.rows().read_only() }
 pub fn systems_to_edit(_: Curator) -> sql.Writable<Systems, sql.Everyone> { Systems.rows() }
 
+// A presenter may hold a system still, though not change it. Fails with 404 if there's none.
+pub fn lock_system(_: Presenter, edit tx: Tx, id: Id<Systems>) {
+  _ = error.found(tx.one<Int>("select id from {Systems.rows()} where id = {id} for update"))
+}
+
 pub type Bodies {}
 
 Bodies is tables.Shared {
@@ -88,3 +99,32 @@ Orbits is tables.Shared { name = "orbit" }
 pub fn orbits(_: Presenter) -> sql.Rows<Orbits> { Orbits.rows().read_only() }
 
 pub fn orbits_to_edit(_: Curator) -> sql.Writable<Orbits, sql.Everyone> { Orbits.rows() }
+
+pub type Shows {}
+
+Shows is tables.Shared {
+  name = "show"
+  fixed = ["system_id", "author_id"]
+}
+
+pub Shows is row_ids.Table {
+  Key = Int
+  fn column() -> row_ids.Column { Shows.whole().ids_in("id") }
+}
+
+pub fn shows(_: Presenter) -> sql.Rows<Shows> { Shows.rows().read_only() }
+
+// Curators may change any show, since a cue can stand in the way of deleting a body.
+pub fn shows_to_edit(editor: Presenter) -> sql.Writable<Shows, sql.Everyone> {
+  if editor.role >= Int(Role.curator) { return Shows.rows() }
+  Shows.rows().restrict_to("author_id = {account_id(editor)}")
+}
+
+pub type Cues {}
+Cues is tables.Shared { name = "cue" }
+
+pub fn cues(_: Presenter) -> sql.Rows<Cues> { Cues.rows().read_only() }
+
+pub fn cues_to_edit(editor: Presenter) -> sql.Writable<Cues, sql.Everyone> {
+  Cues.rows().restrict_to("show_id in (select id from {shows_to_edit(editor)})")
+}

@@ -128,7 +128,7 @@ pub fn add_center(curator: Curator, edit tx: Tx, system_id: Id<Systems>, new: Ne
 }
 
 pub fn add_body(curator: Curator, edit tx: Tx, system_id: Id<Systems>, new: NewBody) -> Body {
-  before = lock(curator, edit tx, system_id)
+  before = lock(curator.caller, edit tx, system_id)
   if new.kind is :central {
     fail entry.invalid("kind", "a system has just one central body")
   }
@@ -146,7 +146,7 @@ pub fn replace_body(
   id: Id<Bodies>,
   new: NewBody,
 ) -> Body {
-  before = lock(curator, edit tx, system_id)
+  before = lock(curator.caller, edit tx, system_id)
   if (before.body(id).kind is :central) != (new.kind is :central) {
     fail entry.invalid("kind", "a system keeps its one central body")
   }
@@ -161,7 +161,7 @@ pub fn replace_body(
 }
 
 pub fn delete_body(curator: Curator, edit tx: Tx, system_id: Id<Systems>, id: Id<Bodies>) {
-  before = lock(curator, edit tx, system_id)
+  before = lock(curator.caller, edit tx, system_id)
   if before.body(id).kind is :central {
     fail error.conflict("The central body only goes with its system.", code: "in_use")
   }
@@ -170,14 +170,22 @@ pub fn delete_body(curator: Curator, edit tx: Tx, system_id: Id<Systems>, id: Id
     fail error.conflict("Body {child.id.value} circles it.", code: "in_use")
   }
 
+  if tx.one<Int>("""
+    select show_id from {access.cues(curator.caller)}
+    where system_id = {system_id} and (from_id = {id} or target_id = {id}) limit 1
+    """)
+      is some(show_id) {
+    fail error.conflict("Show {show_id} has a cue that names it.", code: "in_use")
+  }
+
   delete_orbits(curator, edit tx, system_id, id)
   tx.must_change("delete from {access.bodies_to_edit(curator)} where id = {id}")
 }
 
 // Has a system's writers take turns, so that what one checks is still true when it commits.
-fn lock(curator: Curator, edit tx: Tx, system_id: Id<Systems>) -> Catalog {
-  _ = error.found(tx.find_for_update<System>(access.systems_to_edit(curator), system_id))
-  load(curator.caller, edit tx, system_id)
+pub fn lock(writer: Presenter, edit tx: Tx, system_id: Id<Systems>) -> Catalog {
+  access.lock_system(writer, edit tx, system_id)
+  load(writer, edit tx, system_id)
 }
 
 fn Catalog.check_room_for(self, new: NewBody, replacing: Id<Bodies>?) {

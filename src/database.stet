@@ -64,5 +64,30 @@ pub Migrations is db.Schema {
         create index orbit_by_parent on orbit (system_id, parent_id)
         """,
     ),
+    db.step(
+      "create_show",
+      """
+        create table show (
+          id bigserial primary key,
+          system_id bigint not null references system,
+          author_id bigint not null references account,
+          title text not null,
+          min_size_degrees numeric(9, 6) not null,
+          unique (system_id, id));
+        create table cue (
+          system_id bigint not null,
+          show_id bigint not null,
+          number integer not null,
+          at timestamptz not null,
+          from_id bigint not null,
+          target_id bigint not null check (target_id <> from_id),
+          primary key (show_id, number),
+          foreign key (system_id, show_id) references show (system_id, id) on delete cascade,
+          foreign key (system_id, from_id) references body (system_id, id),
+          foreign key (system_id, target_id) references body (system_id, id));
+        create index cue_by_viewpoint on cue (system_id, from_id);
+        create index cue_by_target on cue (system_id, target_id)
+        """,
+    ),
   ]
 }

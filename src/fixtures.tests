@@ -76,3 +76,15 @@ pub fn TestSystem.add(self, body: Str) -> Int {
 pub fn TestSystem.replace(self, id: Int, body: Str) -> Reply {
   admin().put("{@path()}/bodies/{id}", body)
 }
+
+pub fn cue_json(time_of_day: Str, from: Int, target: Int) -> Text {
+  json.object().text("at", at(time_of_day)).int("from_id", from).int("target_id", target).finish()
+}
+
+pub fn show_json(title: Str, cues: [Text]) -> Text {
+  "\{\"title\":\"{title}\",\"cues\":[{cues.join(",")}]}"
+}
+
+pub fn TestSystem.add_show(self, cues: [Text]) -> Int {
+  admin().post("{@path()}/shows", show_json("Tour", cues)).int_at("id")
+}

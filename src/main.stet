@@ -12,6 +12,7 @@ import ./access { Role }
 import ./accounts
 import ./bodies
 import ./database
+import ./shows
 import ./systems
 import ./views
 
@@ -20,6 +21,7 @@ fn add_routes(edit router: http.Router<Text>) {
   systems.add_routes(edit router)
   bodies.add_routes(edit router)
   views.add_routes(edit router)
+  shows.add_routes(edit router)
   router.health("/healthz", () => true)
 }
 

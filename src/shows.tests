@@ -1,0 +1,76 @@
+import keys
+import tasks
+import server/scenarios
+import ./fixtures {
+  add_account, add_system, admin, body_json, cue_json, orbit_json, show_json, with_server,
+}
+
+with scenarios, Keys, keys.KeyChecks = fixtures.server_keys()
+
+test "everyone reads a show, but only its author or a curator changes it" {
+  with_server(() => {
+    sol = add_system()
+    mars = sol.add(body_json("Mars", "planet", 5, orbit_json(sol.sun)))
+    (ann, bo) = (add_account("ann", "presenter"), add_account("bo", "presenter"))
+    cues = [cue_json("02:00:00", mars, sol.sun), cue_json("01:00:00", sol.sun, mars)]
+    show = "/shows/{ann.post("{sol.path()}/shows", show_json("Tour", cues)).int_at("id")}"
+
+    expect bo.put(show, show_json("Mine", [])).status() == 403 and bo.delete(show).status() == 403
+    expect bo.get("{sol.path()}/shows").text_at("items.0.title") == "Tour"
+    expect bo.get("{add_system("Other").path()}/shows").int_at("items.size") == 0
+    expect bo.get(show).int_at("cues.size") == 2 and bo.get(show).int_at("cues.0.from_id") == mars
+
+    edited = add_account("cora", "curator").put(show, show_json("Short tour", cues[1..]))
+    expect edited.text_at("title") == "Short tour" and edited.int_at("author_id") == 2
+    expect edited.int_at("cues.size") == 1 and edited.int_at("cues.0.target_id") == mars
+
+    expect ann.put(show, show_json("Draft", [])).int_at("cues.size") == 0
+    expect ann.delete(show).status() == 204
+    expect ann.get(show).status() == 404 and ann.delete(show).status() == 404
+  })
+}
+
+test "a cue needs two different bodies of the show's system" {
+  with_server(() => {
+    (sol, other) = (add_system(), add_system("Other"))
+    show = "/shows/{sol.add_show([])}"
+    for (from, target, field) in [
+      (other.sun, sol.sun, "cues[0].from_id"),
+      (sol.sun, other.sun, "cues[0].target_id"),
+      (sol.sun, sol.sun, "cues[0].target_id"),
+    ] {
+      body = show_json("Tour", [cue_json("00:00:00", from, target)])
+      expect admin().post("{sol.path()}/shows", body).text_at("field") == field
+      expect admin().put(show, body).text_at("field") == field
+    }
+  })
+}
+
+test "a body can't be deleted while a cue names it" {
+  with_server(() => {
+    sol = add_system()
+    ids = ["Mars", "Venus"].map(name => sol.add(body_json(name, "planet", 5, orbit_json(sol.sun))))
+    show = sol.add_show([cue_json("00:00:00", ids[0], ids[1])])
+    for id in ids {
+      expect admin().delete("{sol.path()}/bodies/{id}").text_at("error")
+        == "Show {show} has a cue that names it."
+    }
+
+    expect admin().delete("/shows/{show}").status() == 204
+    expect admin().delete("{sol.path()}/bodies/{ids[0]}").status() == 204
+  })
+}
+
+test "when a body is deleted just as a cue names it, one of them is refused" {
+  with_server(() => {
+    sol = add_system()
+    mars = sol.add(body_json("Mars", "planet", 5, orbit_json(sol.sun)))
+    tour = show_json("Tour", [cue_json("00:00:00", sol.sun, mars)])
+    statuses = simulate(only: [], () => tasks.map_index(2, i => {
+      if i == 0 { return admin().post("{sol.path()}/shows", tour).status() }
+      admin().delete("{sol.path()}/bodies/{mars}").status()
+    }))
+
+    expect statuses == [201, 409] or statuses == [400, 204]
+  })
+}
