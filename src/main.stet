@@ -11,6 +11,7 @@ import server/http
 import ./access { Role }
 import ./accounts
 import ./bodies
+import ./checks
 import ./database
 import ./shows
 import ./systems
@@ -22,6 +23,7 @@ fn add_routes(edit router: http.Router<Text>) {
   bodies.add_routes(edit router)
   views.add_routes(edit router)
   shows.add_routes(edit router)
+  checks.add_routes(edit router)
   router.health("/healthz", () => true)
 }
 

@@ -17,7 +17,7 @@ pub fn add_routes(edit router: http.Router<Text>) {
 
 pub data Named { id: Id<Bodies>, name: Text }
 
-fn named(system: Catalog, body: Size) -> Named {
+pub fn named(system: Catalog, body: Size) -> Named {
   Named { id: system.bodies[body].id, name: system.bodies[body].name }
 }
 
