@@ -182,6 +182,19 @@ pub fn delete_body(curator: Curator, edit tx: Tx, system_id: Id<Systems>, id: Id
   tx.must_change("delete from {access.bodies_to_edit(curator)} where id = {id}")
 }
 
+pub fn delete_system(curator: Curator, edit tx: Tx, system_id: Id<Systems>) {
+  access.lock_system(curator.caller, edit tx, system_id)
+  if tx.one<Int>(
+    "select id from {access.shows(curator.caller)} where system_id = {system_id} limit 1"
+  ) is some(show_id) {
+    fail error.conflict("Show {show_id} is set in it.", code: "in_use")
+  }
+
+  tx.execute("delete from {access.orbits_to_edit(curator)} where system_id = {system_id}")
+  tx.execute("delete from {access.bodies_to_edit(curator)} where system_id = {system_id}")
+  tx.must_change("delete from {access.systems_to_edit(curator)} where id = {system_id}")
+}
+
 // Has a system's writers take turns, so that what one checks is still true when it commits.
 pub fn lock(writer: Presenter, edit tx: Tx, system_id: Id<Systems>) -> Catalog {
   access.lock_system(writer, edit tx, system_id)

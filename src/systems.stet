@@ -12,8 +12,10 @@ import ./entry { Body, Name }
 
 pub fn add_routes(edit router: http.Router<Text>) {
   router.read("GET /systems", list_systems)
-  router.change("POST /systems", add_system)
+  router.change("POST /systems", create_system)
   router.query("GET /systems/:system_id", show_system)
+  router.change("PUT /systems/:system_id", update_system)
+  router.change("DELETE /systems/:system_id", catalog.delete_system)
 }
 
 fn list_systems(reader: Presenter, paging: owned.Wanted<100>) -> Page<System> {
@@ -23,12 +25,12 @@ fn list_systems(reader: Presenter, paging: owned.Wanted<100>) -> Page<System> {
 data NewSystem is Json { name: Name, epoch: Moment, central_body: NewCenter }
 data WholeSystem is Json { id: Id<Systems>, name: Text, epoch: Moment, bodies: List<Body> }
 
-fn add_system(curator: Curator, edit tx: Tx, new: NewSystem) -> Created<WholeSystem> {
+fn create_system(curator: Curator, edit tx: Tx, new: NewSystem) -> Created<WholeSystem> {
   system = tx.execute_one<System>("""
     insert into {access.systems_to_edit(curator)} (name, epoch) values ({new.name}, {new.epoch})
     on conflict (name) do nothing returning *
     """)
-    else fail error.conflict("Another system has that name.", code: "name_taken")
+    else fail name_taken()
 
   catalog.add_center(curator, edit tx, system.id, new.central_body)
   Created(show_system(curator.caller, edit tx, system.id))
@@ -42,4 +44,29 @@ fn show_system(reader: Presenter, edit tx: Tx, system_id: Id<Systems>) -> WholeS
     epoch: found.system.epoch,
     bodies: found.bodies,
   }
+}
+
+data SystemChange is Json { name: Name, epoch: Moment }
+
+// The epoch moves bodies along their first orbits. It has no bearing on who circles whom.
+fn update_system(
+  curator: Curator,
+  edit tx: Tx,
+  system_id: Id<Systems>,
+  new: SystemChange,
+) -> System {
+  systems = access.systems_to_edit(curator)
+  before = error.found(tx.find_for_update<System>(systems, system_id))
+  after = System { id: system_id, name: new.name, epoch: new.epoch }
+  tx.savepoint(
+    same => same.save(systems, before, after)
+  ) catch error.Error { cause: :duplicate(_), .. } {
+    fail name_taken()
+  }
+
+  after
+}
+
+fn name_taken() -> error.Error {
+  error.conflict("Another system has that name.", code: "name_taken")
 }

@@ -1,6 +1,8 @@
 import keys
 import server/scenarios { anonymous }
-import ./fixtures { add_account, admin, system_json, with_server }
+import ./fixtures {
+  add_account, add_system, admin, body_json, orbit_json, system_json, with_server,
+}
 
 with scenarios, Keys, keys.KeyChecks = fixtures.server_keys()
 
@@ -23,5 +25,35 @@ test "a new system has just its central body, and anyone with an account can rea
       == `[{"id":1,"name":"Sun","kind":"central","radius_km":100.000,"transfers":[]}]`
     expect pat.get("/systems/{id + 1}").status() == 404
     expect anonymous().get("/systems/{id}").status() == 401
+  })
+}
+
+test "a system can be renamed, and a new epoch moves its bodies" {
+  with_server(() => {
+    (sol, _) = (add_system(), add_system("Other"))
+    _ = sol.add(body_json("Mars", "planet", 5, orbit_json(sol.sun)))
+    change = `{"name":"Home","epoch":"2030-01-01T01:00:00Z"}`
+    expect admin().put(sol.path(), change.replace("Home", "Other")).text_at("code") == "name_taken"
+    expect admin().put(sol.path(), change).text_at("name") == "Home"
+    expect admin().put(sol.path(), change).status() == 200
+
+    view = admin().get("{sol.path()}/view?from={sol.sun}&at={fixtures.epoch}")
+    expect view.json_at("bodies.0.direction_degrees") == "270"
+  })
+}
+
+test "a system goes with its bodies, but not while it has a show" {
+  with_server(() => {
+    (sol, other) = (add_system(), add_system("Other"))
+    for each in [sol, other] {
+      _ = each.add(body_json("Mars", "planet", 5, orbit_json(each.sun)))
+    }
+
+    show = sol.add_show([])
+    expect admin().delete(sol.path()).text_at("code") == "in_use"
+    expect admin().delete("/shows/{show}").status() == 204
+    expect admin().delete(sol.path()).status() == 204
+    expect admin().get(sol.path()).status() == 404
+    expect admin().get(other.path()).int_at("bodies.1.orbit.parent_id") == other.sun
   })
 }
