@@ -1,15 +1,66 @@
 import keys
+import server/access_test { Customer }
 import server/scenarios
-import ./fixtures { add_account, admin, with_server }
+import server/test_db
+import ./fixtures {
+  add_account, add_system, admin, body_json, cue_json, orbit_json, show_json, with_server,
+}
 
 with scenarios, Keys, keys.KeyChecks = fixtures.server_keys()
 
 test "only admins hand out tokens, and a new token ends the last one" {
   with_server(() => {
     cora = add_account("cora", "curator")
-    expect cora.post("/accounts/2/token", "").status() == 403
-    expect cora.post("/accounts", `{"name":"eve","role":"admin"}`).status() == 403
+    for client in [cora, add_account("pat", "presenter")] {
+      expect client.post("/accounts/2/token", "").status() == 403
+      expect client.post("/accounts", `{"name":"eve","role":"admin"}`).status() == 403
+    }
+
     expect admin().post("/accounts/2/token", "").status() == 201
     expect cora.post("/accounts/2/token", "").status() == 401
   })
+}
+
+fn set_up_team(name: Str) -> Customer {
+  (curator, author) = (add_account("{name} c", "curator"), add_account("{name} a", "presenter"))
+  other = add_account("{name} o", "presenter")
+  sol = add_system(name)
+  mars = sol.add(body_json(name, "planet", 5, orbit_json(sol.sun)))
+  clockwise = orbit_json(mars).replace("}", `,"is_clockwise":true}`)
+  transfers = ["01:00:00", "02:00:00"].map(time => fixtures.transfer_json(time, clockwise))
+  for body in [
+    body_json("{name} moon", "moon", 1, clockwise),
+    body_json("{name} ship", "spacecraft", 1, clockwise, transfers),
+  ] {
+    id = curator.post("{sol.path()}/bodies", body).int_at("id")
+    _ = curator.put("{sol.path()}/bodies/{id}", body)
+  }
+
+  _ = curator.get("{sol.path()}/view?from={mars}&at={fixtures.epoch}")
+
+  tour = show_json(name, [cue_json("00:00:00", sol.sun, mars)])
+  show = author.post("{sol.path()}/shows", tour).int_at("id")
+  _ = author.put("/shows/{show}", tour)
+
+  Customer {
+    people: [curator, author, other],
+    refused: [
+      (curator, "/accounts/*"),
+      (author, "POST PUT DELETE /* except /shows/* /systems/:system_id/shows"),
+    ],
+    never_changes: [
+      ([author], "select * from system"),
+      ([author], "select * from body"),
+      ([author], "select * from orbit"),
+      ([other], "select * from show where id = {show}"),
+      ([other], "select * from cue where show_id = {show}"),
+    ],
+  }
+}
+
+// This finds each route by itself, including any that's added later. Everyone with an account
+// shares all systems and shows, so it's the roles that are tested.
+test "no route lets a presenter change the sky, or another's show" {
+  set_time_limit(5m)
+  access_test.run(with_server, set_up_team, [:shared("/*")], read_rows: test_db.rows)
 }
