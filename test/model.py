@@ -1,0 +1,152 @@
+#!/usr/bin/env python3
+"""Compares the built program with a plain model, which uses angles and floats, on random skies."""
+import cmath
+import collections
+import datetime
+import math
+import random
+
+from support.service import call, ok, running
+
+EPOCH = datetime.datetime(2030, 1, 1, tzinfo=datetime.timezone.utc)
+SECONDS = range(-4, 5)  # Transfers fall on few moments, so that they often coincide.
+MIN_SIZE = 3
+
+
+def stamp(second):
+    return (EPOCH + datetime.timedelta(seconds=second)).isoformat().replace("+00:00", "Z")
+
+
+def second_of(transfer):
+    return (datetime.datetime.fromisoformat(transfer["at"][:-1] + "+00:00") - EPOCH).total_seconds()
+
+
+def current_orbit(body, second):
+    since, orbit = 0, body["orbit"]
+    for transfer in sorted(body["transfers"], key=second_of):
+        if second_of(transfer) <= second:
+            since, orbit = second_of(transfer), transfer["orbit"]
+    return since, orbit
+
+
+def chain(bodies, id, second):
+    """Returns none if there's a loop."""
+    links = [id]
+    while bodies[links[-1]]["kind"] != "central":
+        links.append(current_orbit(bodies[links[-1]], second)[1]["parent_id"])
+        if len(links) > len(bodies):
+            return None
+    return links
+
+
+def place(bodies, id, second):
+    total = 0
+    for link in chain(bodies, id, second)[:-1]:
+        since, orbit = current_orbit(bodies[link], second)
+        turned = 360 * (second - since) / orbit["period_seconds"]
+        degrees = orbit["angle_degrees"] + (-turned if orbit["is_clockwise"] else turned)
+        total += cmath.rect(orbit["radius_km"], math.radians(degrees))
+    return total
+
+
+def half_angle(offset, radius):
+    return math.pi if abs(offset) < radius else math.asin(radius / abs(offset))
+
+
+def hides(front, front_radius, back, back_radius):
+    if abs(front) < front_radius or abs(front - back) + back_radius <= front_radius:
+        return True
+    apart = abs(cmath.phase(back / front))
+    covers = apart + half_angle(back, back_radius) <= half_angle(front, front_radius)
+    return covers and abs(front) ** 2 - front_radius**2 < abs(back) ** 2 - back_radius**2
+
+
+def compare(bodies, eye, second, seen):
+    """Returns what the model makes of the target."""
+    target = seen["body"]["id"]
+    globes = {
+        id: (place(bodies, id, second) - place(bodies, eye, second), body["radius_km"])
+        for id, body in bodies.items()
+        if id != eye
+    }
+    offset, radius = globes.pop(target)
+    size = math.degrees(2 * half_angle(offset, radius))
+    hiders = [id for id, globe in globes.items() if hides(*globe, offset, radius)]
+
+    # The program rounds each link of a chain to the meter.
+    assert abs(cmath.rect(seen["distance_km"], math.radians(seen["direction_degrees"])) - offset) < 0.01
+    assert math.isclose(seen["size_degrees"], size, rel_tol=1e-5), (seen, size)
+    assert seen["is_too_small"] == (size < MIN_SIZE), (seen, size)
+    assert seen["hidden_by"]["id"] in hiders if seen["hidden_by"] else not hiders, (seen, hiders)
+    return "hidden" if hiders else "too small" if size < MIN_SIZE else "visible"
+
+
+def random_craft(name, parents):
+    def orbit():
+        return {
+            "parent_id": random.choice(parents),
+            "radius_km": random.randint(100_000, 3_000_000),
+            "period_seconds": random.randint(1, 100),
+            "angle_degrees": random.randrange(36_000) / 100,
+            "is_clockwise": random.random() < 0.5,
+        }
+
+    moments = random.sample(SECONDS, random.randint(0, 3))
+    return {
+        "name": name,
+        "kind": "spacecraft",
+        "radius_km": random.randint(10_000, 400_000),
+        "orbit": orbit(),
+        "transfers": [{"at": stamp(second), "orbit": orbit()} for second in moments],
+    }
+
+
+def try_system(name, tally):
+    center = {"name": "Sun", "radius_km": 500_000}
+    system = ok("POST", "/systems", {"name": name, "epoch": stamp(0), "central_body": center})
+    path, sun = f"/systems/{system['id']}", system["bodies"][0]["id"]
+    bodies = {sun: {**center, "kind": "central"}}
+    for number in range(7):
+        body = random_craft(f"Craft {number}", list(bodies))
+        bodies[ok("POST", f"{path}/bodies", body)["id"]] = body
+
+    for _ in range(20):
+        id = random.choice(list(bodies)[1:])
+        changed = {**bodies, id: random_craft(bodies[id]["name"], list(bodies))}
+        is_sound = all(chain(changed, each, second) for each in changed for second in range(-5, 6))
+        status, reply = call("PUT", f"{path}/bodies/{id}", changed[id])
+        assert (status, reply.get("code")) == ((200, None) if is_sound else (409, "loop")), reply
+        tally["saved" if is_sound else "loop"] += 1
+        bodies = changed if is_sound else bodies
+
+    for eye in bodies:
+        second = random.randint(-12, 12) / 2
+        links = ok("GET", f"{path}/bodies/{eye}/chain?at={stamp(second)}")["chain"]
+        assert [link["id"] for link in links] == chain(bodies, eye, second)
+        view = ok("GET", f"{path}/view?from={eye}&at={stamp(second)}&min_size_degrees={MIN_SIZE}")
+        assert [seen["body"]["id"] for seen in view["bodies"]] == [id for id in bodies if id != eye]
+        for seen in view["bodies"]:
+            compare(bodies, eye, second, seen)
+
+    cues = [(random.randint(-12, 12) / 2, *random.sample(list(bodies), 2)) for _ in range(50)]
+    show = ok("POST", f"{path}/shows", {
+        "title": "Tour",
+        "min_size_degrees": MIN_SIZE,
+        "cues": [{"at": stamp(at), "from_id": eye, "target_id": target} for at, eye, target in cues],
+    })
+    report = ok("GET", f"/shows/{show['id']}/check")
+    for (second, eye, target), checked in zip(cues, report["cues"], strict=True):
+        assert (checked["from"]["id"], checked["target"]["body"]["id"]) == (eye, target)
+        verdict = compare(bodies, eye, second, checked["target"])
+        assert checked["passes"] == (verdict == "visible")
+        tally[verdict] += 1
+
+
+random.seed(1)
+tally = collections.Counter()
+with running():
+    for number in range(30):
+        try_system(f"System {number}", tally)
+
+print(dict(tally))
+assert len(tally) == 5 and min(tally.values()) >= 20, "some outcome was hardly tried"

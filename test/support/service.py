@@ -1,0 +1,52 @@
+"""Starts the built program for a script, and calls it."""
+import contextlib
+import http.client
+import json
+import os
+import subprocess
+import time
+
+TOKEN = "an-admin-token-for-scripts"
+
+
+def call(method, path, body=None):
+    """Returns the reply's status and its JSON."""
+    connection = http.client.HTTPConnection("127.0.0.1", int(os.environ["PORT"]), timeout=60)
+    with contextlib.closing(connection):
+        headers = {"authorization": f"Bearer {TOKEN}", "content-type": "application/json"}
+        connection.request(method, path, None if body is None else json.dumps(body), headers)
+        reply = connection.getresponse()
+        return reply.status, json.loads(reply.read() or "null")
+
+
+def ok(method, path, body=None):
+    status, reply = call(method, path, body)
+    assert 200 <= status < 300, (method, path, status, reply)
+    return reply
+
+
+@contextlib.contextmanager
+def running():
+    with open("server.log", "w") as log:
+        server = subprocess.Popen(
+            [os.environ["PROGRAM"]], env={**os.environ, "ADMIN_TOKEN": TOKEN}, stdout=log, stderr=log
+        )
+    try:
+        wait_until_up(server)
+        yield server
+    except BaseException:
+        print("".join(open("server.log").readlines()[-20:]))
+        raise
+    finally:
+        server.terminate()
+        server.wait()
+
+
+def wait_until_up(server):
+    deadline = time.monotonic() + 60
+    while server.poll() is None and time.monotonic() < deadline:
+        with contextlib.suppress(ConnectionError):
+            if call("GET", "/systems")[0] == 200:
+                return
+        time.sleep(0.05)
+    raise RuntimeError("the server didn't start")
