@@ -29,6 +29,7 @@ fn set_up_team(name: Str) -> Customer {
   clockwise = orbit_json(mars).replace("}", `,"is_clockwise":true}`)
   transfers = ["01:00:00", "02:00:00"].map(time => fixtures.transfer_json(time, clockwise))
   for body in [
+    body_json("{name} planet", "planet", 5, orbit_json(sol.sun)),
     body_json("{name} moon", "moon", 1, clockwise),
     body_json("{name} ship", "spacecraft", 1, clockwise, transfers),
   ] {

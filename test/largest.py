@@ -1,0 +1,79 @@
+#!/usr/bin/env python3
+"""Fills a system and a show to their quotas, and sends them through each route."""
+import datetime
+import time
+
+from support.service import call, ok, running
+
+BODIES, TRANSFERS, CUES = 1000, 2000, 1000
+FARTHEST = 10**12
+EPOCH = datetime.datetime(2030, 1, 1)
+
+
+def stamp(second):
+    return (EPOCH + datetime.timedelta(seconds=second)).isoformat() + "Z"
+
+
+def timed(method, path, body=None):
+    start = time.monotonic()
+    reply = ok(method, path, body)
+    print(f"{method} {path}: {time.monotonic() - start:.2f} s")
+    return reply
+
+
+def orbit(parent):
+    return {"parent_id": parent, "radius_km": FARTHEST, "period_seconds": 1}
+
+
+def craft(number, parent, transfers=0):
+    """The craft make one straight chain at each whole second. Seen from the center, each looks a
+    little larger than the last, so none is hidden, and no pair can be dismissed cheaply."""
+    return {
+        "name": f"{number:0100}",
+        "kind": "spacecraft",
+        "radius_km": number * number * 100_000,
+        "orbit": orbit(parent),
+        "transfers": [{"at": stamp(second), "orbit": orbit(parent)} for second in range(transfers)],
+    }
+
+
+with running():
+    center = {"name": "Sun", "radius_km": 1}
+    system = ok("POST", "/systems", {"name": "Line", "epoch": stamp(0), "central_body": center})
+    path, ids = f"/systems/{system['id']}", [system["bodies"][0]["id"]]
+    for number in range(1, BODIES - 1):
+        ids.append(ok("POST", f"{path}/bodies", craft(number, ids[-1]))["id"])
+
+    assert call("POST", f"{path}/bodies", craft(BODIES - 1, ids[-1], TRANSFERS + 1))[1]["code"] == "quota"
+    last = craft(BODIES - 1, ids[-1], TRANSFERS)
+    ids.append(timed("POST", f"{path}/bodies", last)["id"])
+    assert call("POST", f"{path}/bodies", craft(BODIES, ids[-1]))[1]["code"] == "quota"
+    assert call("PUT", f"{path}/bodies/{ids[1]}", craft(1, ids[0], 1))[1]["code"] == "quota"
+    assert call("PUT", f"{path}/bodies/{ids[1]}", craft(1, ids[-1]))[1]["code"] == "loop"
+    timed("PUT", f"{path}/bodies/{ids[-1]}", last)
+
+    assert len(timed("GET", path)["bodies"]) == BODIES
+    chain = timed("GET", f"{path}/bodies/{ids[-1]}/chain?at={stamp(0)}")["chain"]
+    assert [link["id"] for link in chain] == ids[::-1]
+
+    view = timed("GET", f"{path}/view?from={ids[0]}&at={stamp(0)}")["bodies"]
+    assert view[-1]["distance_km"] == (BODIES - 1) * FARTHEST
+    assert not any(seen["hidden_by"] for seen in view)
+    back = timed("GET", f"{path}/view?from={ids[-1]}&at={stamp(0)}")["bodies"]
+    assert all(seen["hidden_by"]["id"] == ids[-2] for seen in back[:-1])
+
+    cues = [{"at": stamp(second), "from_id": ids[0], "target_id": ids[-1]} for second in range(CUES)]
+    show = {"title": "Longest", "min_size_degrees": 0, "cues": cues}
+    assert call("POST", f"{path}/shows", {**show, "cues": cues + cues[:1]})[0] == 400
+    show_path = f"/shows/{timed('POST', f'{path}/shows', show)['id']}"
+    timed("PUT", show_path, show)
+    report = timed("GET", f"{show_path}/check")
+    assert report["passes"] and len(report["cues"]) == CUES
+
+    timed("DELETE", show_path)
+    timed("DELETE", path)
+
+    system = ok("POST", "/systems", {"name": "Empty", "epoch": stamp(0), "central_body": center})
+    for _ in range(1000):
+        ok("POST", f"/systems/{system['id']}/shows", {"title": "Draft", "cues": []})
+    assert call("POST", f"/systems/{system['id']}/shows", {"title": "More", "cues": []})[1]["code"] == "quota"
