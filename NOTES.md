@@ -14,3 +14,31 @@
 5. A cue whose target can be seen never fails.
 6. Only curators change the sky, and no presenter changes another's show.
 7. A cue never names a body that's gone, or one from another system.
+
+## Other rules
+**Orbits**
+- A first orbit applies from the beginning of time, and its angle is the body's at the system's epoch. A transfer's angle is the craft's at the transfer.
+- A transfer takes effect at its very moment. The craft jumps to its new orbit, with no flight between.
+- Only spacecraft have transfers, and no two of a craft's are at the same moment. Otherwise a kind is just a label, so a moon may circle anything.
+- A change is refused if it would make a loop of parents at any moment, past or future.
+- Each link of a chain is rounded to the meter.
+
+**Seeing**
+- Bodies are spheres. The eye is at the center of the viewpoint's body, which doesn't block the view, and distances are from center to center.
+- An apparent size is from edge to edge. A target of exactly the least size can be seen, and one that's exactly covered can't.
+- A target that's only covered by several bodies together isn't hidden. Light and shadow play no part.
+- If several bodies each hide a target, the one in front is named. A target can be both hidden and too small.
+- Bodies may overlap. One hides whatever is wholly inside it. If the eye is inside it, it's 360 degrees across and hides everything else.
+- A body at the very same place as the eye has a null direction.
+
+**Keeping**
+- A system's name is unique, and so is a body's within its system. Names and titles have 1 to 100 characters, and are compared exactly.
+- The central body has the kind `central` and no orbit. It can be renamed and resized, and only goes with its system.
+- A body can't be deleted while anything ever circles it or a cue names it, nor a system while it has a show.
+- Everyone with an account can read every system and show. A show stays in its system, and keeps its author.
+- A cue's target can't be its viewpoint. Cues keep the order they're given in, and their times needn't rise.
+- A show that fails its check can still be saved, and one with no cues passes. A check goes by the sky as it is when it's asked for.
+
+**Sizes and quotas**
+- A radius is from 1 m to 10^12 km, a period is from 1 to 10^12 whole seconds, and a time is in the years 0 to 9999.
+- A system has up to 1,000 bodies and 2,000 transfers. A show has up to 1,000 cues, and an author up to 1,000 shows in each system.
