@@ -98,6 +98,10 @@ pub proof fn distance_is_mutual(scene: Scene, one: Size, other: Size, min_size: 
 pub fn Scene.seen_from(self, eye: Size, body: Size) -> Globe {
   require eye < @globes.size, body < @globes.size
 
+  claim result.radius == @globes[body].radius
+  claim @globes[eye].center.x + result.center.x == @globes[body].center.x
+  claim @globes[eye].center.y + result.center.y == @globes[body].center.y
+
   Globe { center: @globes[body].center.minus(@globes[eye].center), radius: @globes[body].radius }
 }
 

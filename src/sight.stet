@@ -41,7 +41,13 @@ pub fn Globe.hides(self, target: Globe) -> Bool {
 pub spec fn obscures(globe: Globe, target: Globe) -> Bool {
   (is_nearer(globe, target) and disc_covers(globe, target))
     or exact_edge(globe) < 0
-    or globe.encloses(target)
+    or is_buried_in(target, globe)
+}
+
+pub spec fn is_buried_in(inner: Globe, outer: Globe) -> Bool {
+  (x, y) = (inner.center.x - outer.center.x, inner.center.y - outer.center.y)
+  room = outer.radius - inner.radius
+  room > 0 and x * x + y * y <= room * room
 }
 
 // Comparing centers isn't enough. From a low orbit, a craft just over the horizon is nearer than
@@ -96,7 +102,7 @@ fn Globe.covers(self, back: Globe) -> Bool {
 
 fn Globe.surrounds_eye(self) -> Bool { @edge_squared() < 0 }
 
-pub fn Globe.encloses(self, other: Globe) -> Bool {
+fn Globe.encloses(self, other: Globe) -> Bool {
   apart = other.center.minus(@center)
   @radius > other.radius and dot(apart, apart) <= square(@radius - other.radius)
 }

@@ -73,6 +73,11 @@ pub fn is_well_formed(bodies: [Body]) -> Bool {
 }
 
 pub fn parents_at(bodies: [Body], at: Moment) -> List<Size> {
+  claim result.size == bodies.size
+  claim every i, body in bodies {
+    if body.course is some(course) { result[i] == course.orbit_at(at).parent }
+  }
+
   bodies.map(body => body.parent_at(at))
 }
 
