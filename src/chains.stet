@@ -53,7 +53,6 @@ pub fn outward_order(parents: [Size]) -> List<Size> {
 
   for start in 0..parents.size {
     invariant agrees(parents, progress, order, climb) and climb.is_empty()
-    invariant has_seen(progress, start)
 
     var body: Size = start
     while progress[body] is :unseen {

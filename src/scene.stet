@@ -18,8 +18,6 @@ pub fn Scene.of(sky: Sky, at: Moment) -> Scene {
   var globes =
     sky.bodies.map(body => Globe { center: Point { x: 0, y: 0 }, radius: body.radius.units })
   for done, body in order {
-    invariant globes.size == sky.bodies.size and globes[center].center == Point { x: 0, y: 0 }
-    invariant every i, each in sky.bodies { globes[i].radius == each.radius.units }
     invariant every placed in order[..done] { is_on_orbit(sky.bodies, globes, placed, at) }
 
     course = sky.bodies[body].course else panic("only the central body has no course")
@@ -129,10 +127,6 @@ fn Scene.hider(self, eye: Size, target: Size) -> Size? {
   wanted = @seen_from(eye, target)
   var front: Size? = none
   for other in 0..@globes.size {
-    invariant (front is none)
-      == every earlier in 0..other { not @is_in_the_way(earlier, eye, target) }
-    invariant if front is some(found) { @is_in_the_way(found, eye, target) }
-
     globe = @seen_from(eye, other)
     if other == eye or other == target { continue }
     if front is some(found) and not globe.is_in_front_of(@seen_from(eye, found)) { continue }

@@ -33,9 +33,7 @@ pub fn Sky.of(take bodies: List<Body>) -> Sky {
 
   // Nothing changes parent between one of these moments and the next.
   moments = turning_points(bodies)
-  for done, at in moments {
-    invariant every earlier in moments[..done] { hangs_together(bodies, earlier) }
-
+  for at in moments {
     _ = chains.outward_order(parents_at(bodies, at)) catch stranded {
       fail Adrift { body: stranded.body, at }
     }
@@ -89,9 +87,7 @@ fn turning_points(bodies: [Body]) -> List<Moment> {
   claim result.has(beginning_of_time) and has_every_transfer(result, bodies)
 
   var moments: List<Moment> = [beginning_of_time]
-  for done, body in bodies {
-    invariant moments.has(beginning_of_time) and has_every_transfer(moments, bodies[..done])
-
+  for body in bodies {
     if body.course is some(course) { moments.append(course.transfers.map(orbit => orbit.since)) }
   }
 

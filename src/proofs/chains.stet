@@ -77,10 +77,6 @@ proof fn loop_has_no_chain(parents: [Size], climb: [Size], body: Size) {
   require is_climb(parents, climb), climb.has(body), parents[climb[climb.size - 1]] == body
   claim not has_chain(parents, body)
 
-  prove every i in 0..climb.size { climb.has(parents[climb[i]]) } by {
-    prove if i + 1 < climb.size { parents[climb[i]] == climb[i + 1] }
-  }
-
   prove every chain: Chain { not is_chain(parents, body, chain.bodies) } by {
     trap_has_no_chain(parents, climb, body, chain.bodies)
   }

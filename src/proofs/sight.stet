@@ -9,8 +9,10 @@ pub proof fn covering_blocks_the_middle(front: Globe, back: Globe) {
   claim exact_dot(front.center, back.center) > 0
   claim miss * miss <= front.radius * front.radius * exact_dot(back.center, back.center)
 
-  spec along = exact_dot(front.center, back.center)
+  // This turns the claim about the cross product into one about the dot product.
   lagrange(front.center, back.center)
+
+  spec along = exact_dot(front.center, back.center)
   middle_is_blocked(
     along - front.radius * back.radius,
     exact_edge(front),
@@ -43,11 +45,11 @@ proof fn covering_is_within_reach(front: Globe, back: Globe) {
 
   if disc_covers(front, back) {
     covering_blocks_the_middle(front, back)
-    prove front.radius * front.radius * exact_dot(back.center, back.center) <= reach * reach
     root_is_monotone(exact_cross(front.center, back.center).abs(), reach)
   }
 }
 
+// The same argument on plain numbers, where `front` and `back` are the radii.
 proof fn middle_is_blocked(slack: Int, front_edge: Int, back_edge: Int, front: Int, back: Int) {
   require front > 0, back > 0, slack >= 0, front_edge >= 0
   require back * back * front_edge <= front * front * back_edge
@@ -56,10 +58,8 @@ proof fn middle_is_blocked(slack: Int, front_edge: Int, back_edge: Int, front: I
   claim (slack + front * back) * (slack + front * back) >= front_edge * (back_edge + back * back)
 
   prove slack * slack * (front * front) >= front_edge * back_edge * (front * front)
-  prove front_edge * (front * front * back_edge) >= front_edge * (back * back * front_edge)
 
   root_is_monotone(front_edge * back, slack * front)
-  prove slack * front * back >= front_edge * back * back
 }
 
 proof fn root_is_monotone(a: Int, b: Int) {
