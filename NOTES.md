@@ -40,5 +40,5 @@
 - A show that fails its check can still be saved, and one with no cues passes. A check goes by the sky as it is when it's asked for.
 
 **Sizes and quotas**
-- A radius is from 1 m to 10^12 km, a period is from 1 to 10^12 whole seconds, and a time is in the years 0 to 9999.
+- A radius is from 1 m to 10^12 km, a period is from 1 to 10^12 whole seconds, and a time is in the years 0 to 9999, in UTC. One outside them that an earlier build saved still works, until it's replaced.
 - A system has up to 1,000 bodies and 2,000 transfers. A show has up to 1,000 cues, and an author up to 1,000 shows in each system.

@@ -89,5 +89,17 @@ pub Migrations is db.Schema {
         create index cue_by_target on cue (system_id, target_id)
         """,
     ),
+    // These are `not valid` so that a row which was saved before them can stay until it's replaced.
+    db.step(
+      "limit_years",
+      """
+        alter table system add constraint epoch_in_years
+          check (epoch >= '0001-01-01 00:00Z BC' and epoch < '10000-01-01 00:00Z') not valid;
+        alter table orbit add constraint transfer_in_years
+          check (starts_at >= '0001-01-01 00:00Z BC' and starts_at < '10000-01-01 00:00Z') not valid;
+        alter table cue add constraint cue_in_years
+          check (at >= '0001-01-01 00:00Z BC' and at < '10000-01-01 00:00Z') not valid
+        """,
+    ).ignorable(),
   ]
 }

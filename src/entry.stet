@@ -8,6 +8,13 @@ import ./orbit { Angle, Period, Radius }
 
 pub type Name = Text where 1 <= it.char_count() <= 100
 
+// A time in a request. One that's read from a table is a plain Moment, since earlier builds saved
+// times outside these years.
+pub type Time = Moment where year_0 <= it < year_10000, "must be in the years 0 to 9999, in UTC"
+
+const year_0 = Moment.from_seconds(-62_167_219_200)
+const year_10000 = Moment.from_seconds(253_402_300_800)
+
 pub type Kind = central | planet | moon | spacecraft
 pub Kind is Json
 pub Kind is Row
@@ -20,6 +27,7 @@ pub data Orbit is Json, Row {
   is_clockwise: Bool = false,
 }
 
+pub data NewTransfer is Json { at: Time, orbit: Orbit }
 pub data Transfer is Json { at: Moment, orbit: Orbit }
 
 pub data NewBody is Json {
@@ -27,7 +35,7 @@ pub data NewBody is Json {
   kind: Kind,
   radius_km: Radius,
   orbit: Orbit? = none,
-  transfers: List<Transfer> = [],
+  transfers: List<NewTransfer> = [],
 }
 
 pub data Body is Json {

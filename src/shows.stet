@@ -10,7 +10,7 @@ import server/row_ids { Id }
 import server/verbs { Verbs }
 import ./access { Bodies, Presenter, Shows, Systems }
 import ./catalog { Catalog, System }
-import ./entry { Name }
+import ./entry { Name, Time }
 import ./scene { MinSize }
 
 pub fn add_routes(edit router: http.Router<Text>) {
@@ -29,7 +29,9 @@ const max_shows = 1000  // For each author in each system.
 // At this moment, the audience looks from one body at another.
 pub data Cue is Json, Row { at: Moment, from_id: Id<Bodies>, target_id: Id<Bodies> }
 
-type Cues = List<Cue> where it.size <= max_cues
+data NewCue is Json { at: Time, from_id: Id<Bodies>, target_id: Id<Bodies> }
+
+type Cues = List<NewCue> where it.size <= max_cues
 
 data NewShow is Json { title: Name, min_size_degrees: MinSize = scene.one_arcminute, cues: Cues }
 
@@ -118,7 +120,7 @@ fn find_to_edit(editor: Presenter, edit tx: Tx, id: Id<Shows>) -> Heading {
   fail error.forbidden("Only its author or a curator may change a show.")
 }
 
-fn validate(cues: [Cue], system: Catalog) {
+fn validate(cues: [NewCue], system: Catalog) {
   for i, cue in cues {
     eye = system.position_for("cues[{i}].from_id", cue.from_id)
     target = system.position_for("cues[{i}].target_id", cue.target_id)
@@ -133,9 +135,13 @@ fn insert_cues(
   edit tx: Tx,
   system_id: Id<Systems>,
   show_id: Id<Shows>,
-  cues: [Cue],
+  cues: [NewCue],
 ) {
   var rows = List<CueRow>()
-  for number, cue in cues { rows.push(CueRow { show_id, system_id, number, cue }) }
+  for number, new in cues {
+    cue = Cue { at: new.at, from_id: new.from_id, target_id: new.target_id }
+    rows.push(CueRow { show_id, system_id, number, cue })
+  }
+
   _ = tx.insert_all(access.cues_to_edit(editor), rows)
 }

@@ -8,7 +8,7 @@ import server/row_ids { Id }
 import server/verbs { Verbs }
 import ./access { Curator, Presenter, Systems }
 import ./catalog { NewCenter, System }
-import ./entry { Body, Name }
+import ./entry { Body, Name, Time }
 
 pub fn add_routes(edit router: http.Router<Text>) {
   router.read("GET /systems", list_systems)
@@ -22,7 +22,7 @@ fn list_systems(reader: Presenter, paging: owned.Wanted<100>) -> Page<System> {
   db.page<System>(access.systems(reader), "id", paging.page())
 }
 
-data NewSystem is Json { name: Name, epoch: Moment, central_body: NewCenter }
+data NewSystem is Json { name: Name, epoch: Time, central_body: NewCenter }
 data WholeSystem is Json { id: Id<Systems>, name: Text, epoch: Moment, bodies: List<Body> }
 
 fn create_system(curator: Curator, edit tx: Tx, new: NewSystem) -> Created<WholeSystem> {
@@ -46,7 +46,7 @@ fn show_system(reader: Presenter, edit tx: Tx, system_id: Id<Systems>) -> WholeS
   }
 }
 
-data SystemChange is Json { name: Name, epoch: Moment }
+data SystemChange is Json { name: Name, epoch: Time }
 
 // The epoch moves bodies along their first orbits. It has no bearing on who circles whom.
 fn update_system(

@@ -7,6 +7,7 @@ import server/row_ids { Id }
 import server/verbs { Verbs }
 import ./access { Bodies, Presenter, Systems }
 import ./catalog { Catalog }
+import ./entry { Time }
 import ./orbit { Kilometers }
 import ./scene { MinSize, Scene, Sighting }
 
@@ -45,7 +46,7 @@ pub fn appearance(system: Catalog, target: Size, sighting: Sighting) -> Appearan
 
 data ViewQuery is http.Query {
   from: Id<Bodies>,
-  at: Moment,
+  at: Time,
   min_size_degrees: MinSize = scene.one_arcminute,
 }
 
@@ -72,7 +73,7 @@ fn show_view(
   })
 }
 
-data ChainQuery is http.Query { at: Moment }
+data ChainQuery is http.Query { at: Time }
 data Chain is Json { at: Moment, chain: List<Named> }
 
 fn show_chain(

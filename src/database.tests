@@ -1,0 +1,68 @@
+import keys
+import sql
+import server/db { Schema }
+import server/scenarios
+import server/test_db
+import ./fixtures {
+  add_system, admin, body_json, cue_json, orbit_json, show_json, transfer_json, with_server,
+}
+import ./main
+
+with scenarios, Keys, keys.KeyChecks = fixtures.server_keys()
+
+// Sends a statement as a faulty route or another program might. Returns the error's code if the
+// database refuses it.
+fn refusal(statement: Sql) -> Text? {
+  with db.Pool = db.new_pool(), db.Db = test_db.of_scene() {
+    _ = db.execute(db.unchecked(statement)) catch e { return e.code }
+  }
+
+  none
+}
+
+const check_violation: Str = "23514"
+
+// In system 1, ship 3 leaves the sun 1 for Mars 2 at one o'clock, and show 1 looks from it at Mars.
+// System 2 has just its sun, 4.
+fn add_rows() {
+  sol = add_system()
+  mars = sol.add(body_json("Mars", "planet", 5, orbit_json(sol.sun)))
+  arrival = transfer_json("01:00:00", orbit_json(mars))
+  ship = sol.add(body_json("Ship", "spacecraft", 1, orbit_json(sol.sun), [arrival]))
+  _ = sol.add_show([cue_json("00:00:00", ship, mars)])
+  _ = add_system("Other")
+}
+
+test "the database refuses a time outside the years 0 to 9999" {
+  with_server(() => {
+    add_rows()
+    for time in ["0002-12-31 23:59:59.999999Z BC", "10000-01-01 00:00Z"] {
+      expect refusal("update system set epoch = {time}::text::timestamptz") == check_violation
+      expect refusal("update cue set at = {time}::text::timestamptz") == check_violation
+      expect refusal(
+        "update orbit set starts_at = {time}::text::timestamptz where starts_at is not null"
+      ) == check_violation
+    }
+  })
+}
+
+// The migrations of the first release.
+const first_steps = 7
+
+test "times that an earlier build saved outside the years 0 to 9999 can be read and replaced" {
+  saved: Sql = """
+    insert into system (name, epoch) values ('Sol', '19000-01-01 00:00Z');
+    insert into body (system_id, name, kind, radius_km)
+      values (1, 'Sun', 'central', 100), (1, 'Ship', 'spacecraft', 1);
+    insert into orbit values
+      (1, 2, null, 1, 1000, 60, 0, false), (1, 2, '19000-01-01 00:00Z', 1, 1000, 60, 0, false);
+    insert into show (system_id, author_id, title, min_size_degrees) values (1, 1, 'Thales', 0);
+    insert into cue values (1, 1, 0, '0585-05-28 00:00Z BC', 2, 1)
+    """
+  test_db.run(main.main, Migrations.steps[..first_steps], inserts: [saved], () => {
+    expect admin().get("/shows/1/check").text_at("cues.0.at") == "-000584-05-28T00:00:00.000Z"
+    expect admin().put("/shows/1", show_json("Tour", [cue_json("00:00:00", 2, 1)])).status() == 200
+    expect admin().put("/systems/1", `{"name":"Sol","epoch":"2030-01-01T00:00:00Z"}`).status()
+      == 200
+  })
+}
