@@ -32,7 +32,7 @@
 - A body at the very same place as the eye has a null direction.
 
 **Keeping**
-- A system's name is unique, and so is a body's within its system. Names and titles have 1 to 100 characters, and are compared exactly.
+- A system's name is unique, and so is a body's within its system. Names and titles have 1 to 100 characters, none of them NUL, and are compared exactly.
 - The central body has the kind `central` and no orbit. It can be renamed and resized, and only goes with its system.
 - A body can't be deleted while anything ever circles it or a cue names it, nor a system while it has a show.
 - Everyone with an account can read every system and show. A show stays in its system, and keeps its author.

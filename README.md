@@ -66,7 +66,7 @@ Each needs a bearer token. The roles are `presenter`, `curator` and `admin`, and
 - Times are RFC 3339. Lengths are kilometers with up to three decimals, and angles are degrees counterclockwise from one fixed axis.
 - An orbit may also have `is_clockwise`. A view or a show may have `min_size_degrees`, which is one arcminute by default.
 - Lists come in pages of up to 100. Pass a page's `next` as `after`.
-- A refusal has an `error`. A 400 names its `field`, and a 409 has a `code`, such as `loop`, `in_use`, `name_taken` or `quota`.
+- A refusal has an `error`. A 400 names its `field`, unless the request as a whole can't be read, as when its body isn't a JSON object. A 409 has a `code`, such as `loop`, `in_use`, `name_taken` or `quota`.
 - A write that's repeated with the same `idempotency-key` header is done once, apart from making a token.
 - `GET /healthz` needs no token.
 

@@ -6,7 +6,10 @@ import server/row_ids { Id }
 import ./access { Bodies }
 import ./orbit { Angle, Period, Radius }
 
-pub type Name = Text where 1 <= it.char_count() <= 100
+// Postgres can't store a NUL in text.
+pub type Name = Text
+  where 1 <= it.char_count() <= 100 and not it.has(0),
+    "must have 1 to 100 characters, none of them NUL"
 
 // A time in a request. One that's read from a table is a plain Moment, since earlier builds saved
 // times outside these years.
@@ -69,3 +72,6 @@ pub fn NewBody.validate(self) {
 pub fn invalid(field: Str, take reason: error.Sentence) -> error.Error {
   error.with_field(error.bad_request(reason), field)
 }
+
+// A page is only refused for its `after`, but the library's error doesn't name that field.
+pub fn bad_page() -> error.Error { invalid("after", "has to be an earlier page's next") }

@@ -55,3 +55,41 @@ test "every route refuses a time outside those years, and names its field" {
     }
   })
 }
+
+test "every route refuses a name that's empty, too long or has a NUL, and names its field" {
+  with_server(() => {
+    sol = add_system()
+    orbit = orbit_json(sol.sun)
+    (mars, show) = (sol.add(body_json("Mars", "planet", 5, orbit)), sol.add_show([]))
+    for name in ["", "é".repeat(101), `a\u0000b`] {
+      for (reply, field) in [
+        (admin().post("/accounts", `{"name":"X","role":"admin"}`.replace("X", name)), "name"),
+        (admin().post("/systems", system_json("X").replace("X", name)), "name"),
+        (admin().post("/systems", system_json("X").replace("Sun", name)), "central_body.name"),
+        (admin().put(sol.path(), "\{\"name\":\"{name}\",\"epoch\":\"{epoch}\"}"), "name"),
+        (admin().post("{sol.path()}/bodies", body_json(name, "planet", 5, orbit)), "name"),
+        (sol.replace(mars, body_json(name, "planet", 5, orbit)), "name"),
+        (admin().post("{sol.path()}/shows", show_json(name, [])), "title"),
+        (admin().put("/shows/{show}", show_json(name, [])), "title"),
+      ] {
+        expect reply.status() == 400 and reply.text_at("field") == field
+      }
+    }
+
+    expect sol.replace(mars, body_json("é".repeat(100), "planet", 5, orbit)).status() == 200
+  })
+}
+
+test "a list goes on from a page's next, and names the field if it's given anything else" {
+  with_server(() => {
+    (sol, _) = (add_system(), add_system("Other"))
+    _ = (sol.add_show([]), sol.add_show([]))
+    for list in ["/systems", "{sol.path()}/shows"] {
+      next = admin().get("{list}?limit=1").text_at("next")
+      expect admin().get("{list}?after={next}").int_at("items.0.id") == 2
+
+      refused = admin().get("{list}?after=x")
+      expect refused.status() == 400 and refused.text_at("field") == "after"
+    }
+  })
+}

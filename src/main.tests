@@ -43,6 +43,11 @@ fn set_up_team(name: Str) -> Customer {
   show = author.post("{sol.path()}/shows", tour).int_at("id")
   _ = author.put("/shows/{show}", tour)
 
+  _ = (add_system("{name} 2"), sol.add_show([]))
+  for list in ["/systems", "{sol.path()}/shows"] {
+    _ = author.get("{list}?after={author.get("{list}?limit=1").text_at("next")}")
+  }
+
   Customer {
     people: [curator, author, other],
     refused: [

@@ -61,7 +61,10 @@ fn list_shows(
   paging: owned.Wanted<100>,
 ) -> Page<Heading> {
   _ = error.found(tx.find<System>(access.systems(reader), system_id))
-  tx.page<Heading>(access.shows(reader).where("system_id = {system_id}"), "id", paging.page())
+  shows = access.shows(reader).where("system_id = {system_id}")
+  tx.page<Heading>(shows, "id", paging.page()) catch error.Error { status: 400, .. } {
+    fail entry.bad_page()
+  }
 }
 
 pub fn load(reader: Presenter, edit tx: Tx, id: Id<Shows>) -> Show {

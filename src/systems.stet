@@ -19,7 +19,10 @@ pub fn add_routes(edit router: http.Router<Text>) {
 }
 
 fn list_systems(reader: Presenter, paging: owned.Wanted<100>) -> Page<System> {
-  db.page<System>(access.systems(reader), "id", paging.page())
+  systems = access.systems(reader)
+  db.page<System>(systems, "id", paging.page()) catch error.Error { status: 400, .. } {
+    fail entry.bad_page()
+  }
 }
 
 data NewSystem is Json { name: Name, epoch: Time, central_body: NewCenter }
