@@ -91,14 +91,20 @@ pub Bodies is row_ids.Table {
 }
 
 pub fn bodies(_: Presenter) -> sql.Rows<Bodies> { Bodies.rows().read_only() }
-pub fn bodies_to_edit(_: Curator) -> sql.Writable<Bodies, sql.Everyone> { Bodies.rows() }
+
+// Just one system's, so that a write can't stray from the system that's locked and checked.
+pub fn bodies_to_edit(_: Curator, system_id: Id<Systems>) -> sql.Writable<Bodies, sql.Everyone> {
+  Bodies.rows().restrict_to("system_id = {system_id}")
+}
 
 pub type Orbits {}
 Orbits is tables.Shared { name = "orbit" }
 
 pub fn orbits(_: Presenter) -> sql.Rows<Orbits> { Orbits.rows().read_only() }
 
-pub fn orbits_to_edit(_: Curator) -> sql.Writable<Orbits, sql.Everyone> { Orbits.rows() }
+pub fn orbits_to_edit(_: Curator, system_id: Id<Systems>) -> sql.Writable<Orbits, sql.Everyone> {
+  Orbits.rows().restrict_to("system_id = {system_id}")
+}
 
 pub type Shows {}
 

@@ -9,13 +9,13 @@ import ./entry { Body, NewBody }
 
 pub fn add_routes(edit router: http.Router<Text>) {
   router.query("GET /systems/:system_id/bodies/:id", show_body)
-  router.change("DELETE /systems/:system_id/bodies/:id", catalog.delete_body)
 
   // One spacecraft may have all of a system's transfers. Checking the largest system for loops
   // takes about half of the default CPU limit, which leaves too little for a slow machine.
   router.with(http.Options { max_body: 1 << 20, cpu: 2s }, group => {
     group.change("POST /systems/:system_id/bodies", add_body)
     group.change("PUT /systems/:system_id/bodies/:id", catalog.replace_body)
+    group.change("DELETE /systems/:system_id/bodies/:id", catalog.delete_body)
   })
 }
 

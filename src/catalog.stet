@@ -42,6 +42,8 @@ pub fn Catalog.sky(self) -> Sky {
 }
 
 fn Catalog.check_chains(self) {
+  claim succeeds == every at: Moment { sky.hangs_together(@sky_bodies(), at) }
+
   _ = Sky.of(@sky_bodies()) catch Adrift { body, at } {
     id = @bodies[body].id.value
     when: error.Sentence = if at == sky.beginning_of_time { "from the start" } else { "at {at}" }
@@ -85,7 +87,9 @@ data OrbitRow is Row {
 
 // Call this in a snapshot, or with the system locked, so that the two tables agree.
 pub fn load(reader: Presenter, edit tx: Tx, system_id: Id<Systems>) -> Catalog {
-  system = error.found(tx.find<System>(access.systems(reader), system_id))
+  claim if succeeds { result.system.id == system_id }
+
+  System { id: _, name, epoch } = error.found(tx.find<System>(access.systems(reader), system_id))
   body_rows = tx.all<BodyRow>("""
     select * from {access.bodies(reader)} where system_id = {system_id}
     order by kind <> 'central', id
@@ -114,29 +118,74 @@ pub fn load(reader: Presenter, edit tx: Tx, system_id: Id<Systems>) -> Catalog {
     }
   }
 
-  Catalog { system, bodies, positions }
+  Catalog { system: System { id: system_id, name, epoch }, bodies, positions }
 }
 
 // ## Writing
 
 pub data NewCenter is Json { name: Name, radius_km: Radius }
 
+// Every write to a system's bodies or orbits is made in `write`, as the claims in main.stet say. It
+// gets the system as it was, and this returns the system as it's then stored.
+fn change(
+  curator: Curator,
+  edit tx: Tx,
+  system_id: Id<Systems>,
+  write: fn(edit Tx, Catalog) fails error.Error,
+) -> Catalog {
+  claim before run_write(_, _, _) { access.lock_system(id: system_id) returned _ }
+
+  // After the write, the system is read back, and has no loop at any moment.
+  claim if succeeds {
+    after run_write(_, _, _) returned _ {
+      last load(_, _, loaded) returned saved and loaded == system_id and identical(saved, result)
+    }
+  } except [write]
+
+  claim if succeeds {
+    every at: Moment { sky.hangs_together(result.sky_bodies(), at) }
+  }
+
+  // Otherwise the transaction can't commit, even if a caller catches the failure.
+  claim if fails { Tx.doom called }
+
+  {
+    before = lock(curator.caller, edit tx, system_id)
+    run_write(edit tx, before, write)
+    after = load(curator.caller, edit tx, system_id)
+    after.check_chains()
+    after
+  } catch e {
+    fail tx.doom(e)
+  }
+}
+
+// This gives the call a name, for the claims above.
+fn run_write(edit tx: Tx, before: Catalog, write: fn(edit Tx, Catalog) fails error.Error) {
+  write(edit tx, before)
+}
+
 // This is for a system that was added in the same transaction.
 pub fn add_center(curator: Curator, edit tx: Tx, system_id: Id<Systems>, new: NewCenter) {
   center = NewBody { name: new.name, kind: :central, radius_km: new.radius_km }
-  _ = insert_body(curator, edit tx, system_id, center)
+  _ = change(curator, edit tx, system_id, (same, before) => {
+    _ = insert_body(curator, edit same, before.system.id, center)
+  })
 }
 
 pub fn add_body(curator: Curator, edit tx: Tx, system_id: Id<Systems>, new: NewBody) -> Body {
-  before = lock(curator.caller, edit tx, system_id)
-  if new.kind is :central {
-    fail entry.invalid("kind", "a system has just one central body")
-  }
+  after = change(curator, edit tx, system_id, (same, before) => {
+    if new.kind is :central {
+      fail entry.invalid("kind", "a system has just one central body")
+    }
 
-  before.check_room_for(new, replacing: none)
+    before.check_room_for(new, replacing: none)
 
-  id = insert_body(curator, edit tx, system_id, new)
-  set_orbits(curator, edit tx, system_id, id, new)
+    id = insert_body(curator, edit same, before.system.id, new)
+    set_orbits(curator, edit same, before.system.id, id, new)
+  })
+
+  after.bodies.first_where(body => body.name == new.name) else panic("it was just added")
 }
 
 pub fn replace_body(
@@ -146,42 +195,49 @@ pub fn replace_body(
   id: Id<Bodies>,
   new: NewBody,
 ) -> Body {
-  before = lock(curator.caller, edit tx, system_id)
-  if (before.body(id).kind is :central) != (new.kind is :central) {
-    fail entry.invalid("kind", "a system keeps its one central body")
-  }
+  after = change(curator, edit tx, system_id, (same, before) => {
+    if (before.body(id).kind is :central) != (new.kind is :central) {
+      fail entry.invalid("kind", "a system keeps its one central body")
+    }
 
-  before.check_room_for(new, replacing: id)
+    before.check_room_for(new, replacing: id)
 
-  tx.must_change("""
-    update {access.bodies_to_edit(curator)}
-    set name = {new.name}, kind = {new.kind}, radius_km = {new.radius_km} where id = {id}
-    """)
-  set_orbits(curator, edit tx, system_id, id, new)
+    same.must_change("""
+      update {access.bodies_to_edit(curator, before.system.id)}
+      set name = {new.name}, kind = {new.kind}, radius_km = {new.radius_km} where id = {id}
+      """)
+    set_orbits(curator, edit same, before.system.id, id, new)
+  })
+
+  after.body(id)
 }
 
 pub fn delete_body(curator: Curator, edit tx: Tx, system_id: Id<Systems>, id: Id<Bodies>) {
-  before = lock(curator.caller, edit tx, system_id)
-  if before.body(id).kind is :central {
-    fail error.conflict("The central body only goes with its system.", code: "in_use")
-  }
+  _ = change(curator, edit tx, system_id, (same, before) => {
+    if before.body(id).kind is :central {
+      fail error.conflict("The central body only goes with its system.", code: "in_use")
+    }
 
-  if before.bodies.first_where(body => body.ever_circles(id)) is some(child) {
-    fail error.conflict("Body {child.id.value} circles it.", code: "in_use")
-  }
+    if before.bodies.first_where(body => body.ever_circles(id)) is some(child) {
+      fail error.conflict("Body {child.id.value} circles it.", code: "in_use")
+    }
 
-  if tx.one<Int>("""
-    select show_id from {access.cues(curator.caller)}
-    where system_id = {system_id} and (from_id = {id} or target_id = {id}) limit 1
-    """)
-      is some(show_id) {
-    fail error.conflict("Show {show_id} has a cue that names it.", code: "in_use")
-  }
+    if same.one<Int>("""
+      select show_id from {access.cues(curator.caller)}
+      where system_id = {system_id} and (from_id = {id} or target_id = {id}) limit 1
+      """)
+        is some(show_id) {
+      fail error.conflict("Show {show_id} has a cue that names it.", code: "in_use")
+    }
 
-  delete_orbits(curator, edit tx, system_id, id)
-  tx.must_change("delete from {access.bodies_to_edit(curator)} where id = {id}")
+    delete_orbits(curator, edit same, before.system.id, id)
+    same.must_change(
+      "delete from {access.bodies_to_edit(curator, before.system.id)} where id = {id}"
+    )
+  })
 }
 
+// This needn't go through `change`, since it leaves no system to check.
 pub fn delete_system(curator: Curator, edit tx: Tx, system_id: Id<Systems>) {
   access.lock_system(curator.caller, edit tx, system_id)
   if tx.one<Int>(
@@ -190,8 +246,8 @@ pub fn delete_system(curator: Curator, edit tx: Tx, system_id: Id<Systems>) {
     fail error.conflict("Show {show_id} is set in it.", code: "in_use")
   }
 
-  tx.execute("delete from {access.orbits_to_edit(curator)} where system_id = {system_id}")
-  tx.execute("delete from {access.bodies_to_edit(curator)} where system_id = {system_id}")
+  tx.execute("delete from {access.orbits_to_edit(curator, system_id)}")
+  tx.execute("delete from {access.bodies_to_edit(curator, system_id)}")
   tx.must_change("delete from {access.systems_to_edit(curator)} where id = {system_id}")
 }
 
@@ -224,20 +280,18 @@ fn Catalog.check_room_for(self, new: NewBody, replacing: Id<Bodies>?) {
 
 fn insert_body(curator: Curator, edit tx: Tx, system_id: Id<Systems>, new: NewBody) -> Id<Bodies> {
   row.required(tx.execute_one<Id<Bodies>>("""
-    insert into {access.bodies_to_edit(curator)} (system_id, name, kind, radius_km)
+    insert into {access.bodies_to_edit(curator, system_id)} (system_id, name, kind, radius_km)
     values ({system_id}, {new.name}, {new.kind}, {new.radius_km}) returning id
     """))
 }
 
-// Only this gives a body parents. It checks the whole system as it's then stored, and a failure
-// undoes the transaction.
 fn set_orbits(
   curator: Curator,
   edit tx: Tx,
   system_id: Id<Systems>,
   body_id: Id<Bodies>,
   new: NewBody,
-) -> Body {
+) {
   var rows = new.transfers.map(transfer => {
     OrbitRow { system_id, body_id, starts_at: transfer.at, orbit: transfer.orbit }
   })
@@ -247,15 +301,9 @@ fn set_orbits(
   }
 
   delete_orbits(curator, edit tx, system_id, body_id)
-  _ = tx.insert_all(access.orbits_to_edit(curator), rows)
-
-  after = load(curator.caller, edit tx, system_id)
-  after.check_chains()
-  after.body(body_id)
+  _ = tx.insert_all(access.orbits_to_edit(curator, system_id), rows)
 }
 
 fn delete_orbits(curator: Curator, edit tx: Tx, system_id: Id<Systems>, body_id: Id<Bodies>) {
-  tx.execute("""
-    delete from {access.orbits_to_edit(curator)} where system_id = {system_id} and body_id = {body_id}
-    """)
+  tx.execute("delete from {access.orbits_to_edit(curator, system_id)} where body_id = {body_id}")
 }

@@ -66,3 +66,16 @@ test "times that an earlier build saved outside the years 0 to 9999 can be read 
       == 200
   })
 }
+
+test "a loop that another program saved stops other changes, and a curator can mend it" {
+  with_server(() => {
+    add_rows()
+    expect refusal("update orbit set parent_id = 3 where body_id = 2") is none
+
+    venus = body_json("Venus", "planet", 5, orbit_json(1))
+    expect admin().post("/systems/1/bodies", venus).text_at("error")
+      == "Body 2 would be in a loop of parents at 2030-01-01T01:00:00.000Z."
+    expect admin().put("/systems/1/bodies/2", venus).status() == 200
+    expect admin().get("/shows/1/check").status() == 200
+  })
+}

@@ -8,14 +8,31 @@ import system
 import server/config
 import server/db { Db, Tx }
 import server/http
-import ./access { Role }
+import server/row_ids { Id }
+import ./access { Role, Systems }
 import ./accounts
 import ./bodies
+import ./catalog
 import ./checks
 import ./database
 import ./shows
 import ./systems
 import ./views
+
+// No route can write a system's bodies or orbits except in that system's `catalog.change`, which
+// checks them for loops, or by deleting the whole system.
+claim before access.bodies_to_edit(_, system_id) inside catalog.change, catalog.delete_system {
+  is_only_one_locked(system_id)
+}
+
+claim before access.orbits_to_edit(_, system_id) inside catalog.change, catalog.delete_system {
+  is_only_one_locked(system_id)
+}
+
+spec fn is_only_one_locked(system_id: Id<Systems>) -> Bool {
+  access.lock_system returned _
+    and every access.lock_system(_, _, locked) returned _ { locked == system_id }
+}
 
 fn add_routes(edit router: http.Router<Text>) {
   accounts.add_routes(edit router)

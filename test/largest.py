@@ -71,6 +71,7 @@ with running():
     assert report["passes"] and len(report["cues"]) == CUES
 
     timed("DELETE", show_path)
+    timed("DELETE", f"{path}/bodies/{ids[-1]}")
     timed("DELETE", path)
 
     system = ok("POST", "/systems", {"name": "Empty", "epoch": stamp(0), "central_body": center})
