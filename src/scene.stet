@@ -72,7 +72,15 @@ pub fn Scene.look(self, eye: Size, target: Size, min_size: MinSize) -> Sighting 
   claim result.is_visible()
     == (not result.size < F64(min_size.units) / 1e6 and @is_clear(eye, target))
   claim if result.hidden_by is some(other) { @is_in_the_way(other, eye, target) }
+  claim result.is_too_small == (result.size < F64(min_size.units) / 1e6)
+
+  // The measurements are the target's.
+  spec from = @globes[eye].center
+  spec to = @globes[target].center
+  claim sight.is_length(result.distance, to.x - from.x, to.y - from.y)
   claim result.distance == @seen_from(eye, target).distance()
+  claim identical(result.size, @seen_from(eye, target).apparent_size())
+  claim identical(result.direction, @seen_from(eye, target).direction())
 
   globe = @seen_from(eye, target)
   size = globe.apparent_size()

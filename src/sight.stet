@@ -9,12 +9,30 @@ part proofs/sight
 pub data Globe { center: Point, radius: Int }
   where 0 < radius <= 1 << 60 and center.is_within(1 << 61)
 
+// From the eye to the globe's center, in meters.
 pub fn Globe.distance(self) -> Int {
-  F64(dot(@center, @center)).sqrt().round().to_int() else panic("a sky is under 2^63 meters wide")
+  claim is_length(result, @center.x, @center.y)
+
+  squared = dot(@center, @center)
+  var meters = F64(squared).sqrt().to_int(low: 0) else panic("a sky is under 2^63 meters wide")
+
+  // A float is out by up to a few hundred meters across the widest sky.
+  while square(meters) + meters < squared { meters += 1 }
+  while meters > 0 and square(meters) - meters >= squared { meters -= 1 }
+
+  meters
+}
+
+// True if `meters` is within half a meter of the length of the line from (0, 0) to (x, y).
+pub spec fn is_length(meters: Int, x: Int, y: Int) -> Bool {
+  (below, above) = (max(2 * meters - 1, 0), 2 * meters + 1)
+  meters >= 0 and below * below <= 4 * (x * x + y * y) < above * above
 }
 
 // In degrees counterclockwise from the x axis. A globe that's centered on the eye has none.
 pub fn Globe.direction(self) -> F64? {
+  claim (result is none) == (@center.x == 0 and @center.y == 0)
+
   if @center == Point { x: 0, y: 0 } { return none }
 
   degrees = F64(@center.y).atan2(F64(@center.x)).to_degrees()

@@ -12,6 +12,33 @@ test "direction, distance and size" {
   expect globe(0, 10, 10).apparent_size() == 180.0 and globe(0, 10, 11).apparent_size() == 360.0
 }
 
+test "a distance is to the nearest meter, even where a float's isn't" {
+  expect globe(1, 1, 1).distance() == 1 and globe(2, 2, 1).distance() == 3
+  expect globe(0, 0, 1).distance() == 0
+  for step in [200_000_000_000_000_001, 200_000_000_000_000_021] {
+    expect globe(3 * step, -4 * step, 1).distance() == 5 * step
+  }
+}
+
+test "a direction points at the globe" (seen: Globe) {
+  degrees = seen.direction() else return
+  (x, y) = (F64(seen.center.x), F64(seen.center.y))
+  expect 0.0 <= degrees < 360.0
+  expect degrees.to_radians().cos().is_near(x / x.hypot(y), 1e-12)
+  expect degrees.to_radians().sin().is_near(y / x.hypot(y), 1e-12)
+}
+
+test "the sine of half an apparent size is the radius over the distance" (seen: Globe) {
+  sine = F64(seen.radius) / F64(seen.center.x).hypot(F64(seen.center.y))
+  size = seen.apparent_size()
+  if size == 360.0 {
+    expect sine >= 1.0 - 1e-12
+  } else {
+    expect 0.0 < size <= 180.0
+    expect ((size / 2.0).to_radians().sin() / sine).is_near(1.0, 1e-12)
+  }
+}
+
 test "a disc of just the same size covers its target, but not if it's a meter out" {
   (moon, far) = (globe(400_000_000, 0, 1_750_000), 400_000_000 * 400)
   expect moon.hides(globe(far, 0, 700_000_000))
