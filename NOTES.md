@@ -27,7 +27,7 @@
 - Bodies are spheres. The eye is at the center of the viewpoint's body, which doesn't block the view, and distances are from center to center.
 - An apparent size is from edge to edge. A target of exactly the least size can be seen, and one that's exactly covered can't.
 - A target that's only covered by several bodies together isn't hidden. Light and shadow play no part.
-- If several bodies each hide a target, the one in front is named. A target can be both hidden and too small.
+- If several bodies each hide a target, the one in front is named. Among bodies that overlap, that's the one with the nearest edge, and never one that's buried in another. A target can be both hidden and too small.
 - Bodies may overlap. One hides whatever is wholly inside it. If the eye is inside it, it's 360 degrees across and hides everything else.
 - A body at the very same place as the eye has a null direction.
 

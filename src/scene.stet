@@ -71,7 +71,7 @@ pub fn Scene.look(self, eye: Size, target: Size, min_size: MinSize) -> Sighting 
   // It's visible just when it's large enough, and nothing is in the way.
   claim result.is_visible()
     == (not result.size < F64(min_size.units) / 1e6 and @is_clear(eye, target))
-  claim if result.hidden_by is some(other) { @is_in_the_way(other, eye, target) }
+  claim if result.hidden_by is some(other) { @is_in_front(other, eye, target) }
   claim result.is_too_small == (result.size < F64(min_size.units) / 1e6)
 
   // The measurements are the target's.
@@ -124,22 +124,54 @@ pub spec fn Scene.is_clear(self, eye: Size, target: Size) -> Bool {
   every other in 0..@globes.size { not @is_in_the_way(other, eye, target) }
 }
 
+// The body is in the way, and isn't buried in another that is.
+pub spec fn Scene.is_outer_hider(self, body: Int, eye: Size, target: Size) -> Bool {
+  @is_in_the_way(body, eye, target) and every other in 0..@globes.size {
+    if @is_in_the_way(other, eye, target) {
+      not sight.is_buried_in(@seen_from(eye, body), @seen_from(eye, other))
+    }
+  }
+}
+
+// Of those, it has the nearest edge.
+pub spec fn Scene.is_in_front(self, body: Int, eye: Size, target: Size) -> Bool {
+  @is_outer_hider(body, eye, target) and every other in 0..@globes.size {
+    if @is_outer_hider(other, eye, target) {
+      sight.exact_edge(@seen_from(eye, body)) <= sight.exact_edge(@seen_from(eye, other))
+    }
+  }
+}
+
 // Of the bodies that hide the target, returns the one in front, since that's what the audience
 // sees.
 fn Scene.hider(self, eye: Size, target: Size) -> Size? {
   require eye < @globes.size, target < @globes.size
 
   claim (result is none) == @is_clear(eye, target)
-  claim if result is some(other) { @is_in_the_way(other, eye, target) }
+  claim if result is some(other) { @is_in_front(other, eye, target) }
 
   wanted = @seen_from(eye, target)
-  var front: Size? = none
+  var hiders = List<Size>()
   for other in 0..@globes.size {
-    globe = @seen_from(eye, other)
-    if other == eye or other == target { continue }
-    if front is some(found) and not globe.is_in_front_of(@seen_from(eye, found)) { continue }
-    if globe.hides(wanted) { front = other }
+    invariant every body in hiders { @is_in_the_way(body, eye, target) }
+    invariant every body in 0..other {
+      if @is_in_the_way(body, eye, target) { hiders.has(body) }
+    }
+
+    if other != eye and other != target and @seen_from(eye, other).hides(wanted) {
+      hiders.push(other)
+    }
   }
 
-  front
+  globes = hiders.map(other => @seen_from(eye, other))
+  prove every body in 0..@globes.size {
+    if @is_in_the_way(body, eye, target) { globes.has(@seen_from(eye, body)) }
+  }
+
+  prove every body in hiders {
+    @is_outer_hider(body, eye, target) == sight.is_unburied(@seen_from(eye, body), globes)
+  }
+
+  front = try sight.foremost(globes)
+  hiders.first_where(other => @seen_from(eye, other) == front)
 }

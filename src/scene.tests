@@ -55,6 +55,16 @@ test "of two bodies that hide a target, the one in front is named" {
   expect Scene { globes: [eye, target, far, near] }.look(0, 1, 0).hidden_by == 3
 }
 
+test "a body that's buried in another isn't named, though its edge is nearer" {
+  (eye, planet, buried, target) = (globe(0, 5), globe(1000, 500), globe(600, 50), globe(9000, 1))
+  expect Scene { globes: [eye, target, planet, buried] }.look(0, 1, 0).hidden_by == 2
+  expect Scene { globes: [eye, target, buried, planet] }.look(0, 1, 0).hidden_by == 3
+
+  // This one sticks out of the planet, and its edge is between the other two's.
+  hill = globe(700, 250)
+  expect Scene { globes: [eye, target, buried, planet, hill] }.look(0, 1, 0).hidden_by == 4
+}
+
 test "a thousand of the widest orbits, end to end, don't overflow" {
   var bodies: List<Body> = [Body { radius: 1_000_000_000_000 }]
   for parent in 0..999 {

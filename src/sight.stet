@@ -50,8 +50,8 @@ pub fn Globe.apparent_size(self) -> F64 {
 pub fn Globe.hides(self, target: Globe) -> Bool {
   claim result == obscures(self, target)
 
-  is_nearer_body =
-    dot(@center, @center) < dot(target.center, target.center) or @is_in_front_of(target)
+  is_nearer_body = dot(@center, @center) < dot(target.center, target.center)
+    or @edge_squared() < target.edge_squared()
   @surrounds_eye() or @encloses(target) or (is_nearer_body and @covers(target))
 }
 
@@ -75,8 +75,36 @@ pub spec fn is_nearer(globe: Globe, other: Globe) -> Bool {
     or exact_edge(globe) < exact_edge(other)
 }
 
-// Where two separate globes overlap on the sky, the one with the nearer edge is in front.
-pub fn Globe.is_in_front_of(self, other: Globe) -> Bool { @edge_squared() < other.edge_squared() }
+// Of some globes that overlap on the sky, returns the one in front. That's the one with the nearest
+// edge (see `nearer_edge_is_in_front`), leaving out any that's buried in another.
+pub fn foremost(globes: [Globe]) -> Globe? {
+  claim (result is none) == globes.is_empty()
+  claim if result is some(front) { globes.has(front) and is_unburied(front, globes) }
+  claim if result is some(front) {
+    every other in globes {
+      if is_unburied(other, globes) { exact_edge(front) <= exact_edge(other) }
+    }
+  }
+
+  var left = copy globes
+  while left.min_by(globe => globe.edge_squared()) is some(front) {
+    invariant every globe in left { globes.has(globe) }
+    invariant every globe in globes { left.has(globe) or not is_unburied(globe, globes) }
+
+    // Taking the largest rules out all of a crowd that's buried in it at once.
+    outer =
+      globes.filter(globe => globe.encloses(front)).max_by(globe => globe.radius) else return front
+    left.retain(globe => not outer.encloses(globe))
+  }
+
+  prove if globes.max_by(globe => globe.radius) is some(largest) { is_unburied(largest, globes) }
+
+  none
+}
+
+pub spec fn is_unburied(globe: Globe, globes: [Globe]) -> Bool {
+  every outer in globes { not is_buried_in(globe, outer) }
+}
 
 // True if the back disc is inside the front one, on the sky of an eye that's outside the front
 // globe. With angular radii F and B, and the angle S between their centers, that's S + B <= F. Here

@@ -12,6 +12,8 @@ EPOCH = datetime.datetime(2030, 1, 1, tzinfo=datetime.timezone.utc)
 SECONDS = range(-4, 5)  # Transfers fall on few moments, so that they often coincide.
 MIN_SIZE = 3
 
+tally = collections.Counter()
+
 
 def stamp(second):
     return (EPOCH + datetime.timedelta(seconds=second)).isoformat().replace("+00:00", "Z")
@@ -61,6 +63,28 @@ def hides(front, front_radius, back, back_radius):
     return covers and abs(front) ** 2 - front_radius**2 < abs(back) ** 2 - back_radius**2
 
 
+def depth(front, radius, toward):
+    """How far the line of sight goes before it meets the globe. It's negative from inside."""
+    turned = front / (toward / abs(toward))
+    return turned.real - math.sqrt(radius**2 - turned.imag**2)
+
+
+def check_blame(named, hiders, toward):
+    """The named body is the one that the audience sees, when it looks toward the target."""
+    around_eye = [id for id, (center, radius) in hiders.items() if abs(center) < radius]
+    if around_eye:
+        assert named in around_eye, (named, hiders)
+        return
+
+    assert not any(hides(*hiders[id], *hiders[named]) for id in hiders if id != named), (named, hiders)
+
+    # Two that overlap can each be in front in a different part of the sky.
+    first = min(hiders, key=lambda id: depth(*hiders[id], toward))
+    gap = abs(hiders[first][0] - hiders[named][0])
+    assert named == first or gap < hiders[first][1] + hiders[named][1], (named, hiders)
+    tally["several hiders"] += len(hiders) > 1
+
+
 def compare(bodies, eye, second, seen):
     """Returns what the model makes of the target."""
     target = seen["body"]["id"]
@@ -71,13 +95,15 @@ def compare(bodies, eye, second, seen):
     }
     offset, radius = globes.pop(target)
     size = math.degrees(2 * half_angle(offset, radius))
-    hiders = [id for id, globe in globes.items() if hides(*globe, offset, radius)]
+    hiders = {id: globe for id, globe in globes.items() if hides(*globe, offset, radius)}
 
     # The program rounds each link of a chain to the meter.
     assert abs(cmath.rect(seen["distance_km"], math.radians(seen["direction_degrees"])) - offset) < 0.01
     assert math.isclose(seen["size_degrees"], size, rel_tol=1e-5), (seen, size)
     assert seen["is_too_small"] == (size < MIN_SIZE), (seen, size)
     assert seen["hidden_by"]["id"] in hiders if seen["hidden_by"] else not hiders, (seen, hiders)
+    if hiders:
+        check_blame(seen["hidden_by"]["id"], hiders, offset)
     return "hidden" if hiders else "too small" if size < MIN_SIZE else "visible"
 
 
@@ -101,7 +127,7 @@ def random_craft(name, parents):
     }
 
 
-def try_system(name, tally):
+def try_system(name):
     center = {"name": "Sun", "radius_km": 500_000}
     system = ok("POST", "/systems", {"name": name, "epoch": stamp(0), "central_body": center})
     path, sun = f"/systems/{system['id']}", system["bodies"][0]["id"]
@@ -143,10 +169,9 @@ def try_system(name, tally):
 
 
 random.seed(1)
-tally = collections.Counter()
 with running():
     for number in range(30):
-        try_system(f"System {number}", tally)
+        try_system(f"System {number}")
 
 print(dict(tally))
-assert len(tally) == 5 and min(tally.values()) >= 20, "some outcome was hardly tried"
+assert len(tally) == 6 and min(tally.values()) >= 20, "some outcome was hardly tried"

@@ -39,6 +39,34 @@ pub proof fn alignment_covers(front: Globe, back: Globe) {
   slack_identity(front, back)
 }
 
+// Look at any point of the globe with the nearer edge, that isn't in the other one too. The line of
+// sight doesn't pass through the other on its way there, except where the two overlap.
+pub proof fn nearer_edge_is_in_front(
+  front: Globe,
+  back: Globe,
+  point: Point,
+  part: Int,
+  whole: Int,
+) {
+  require exact_edge(front) <= exact_edge(back), 0 <= part <= whole
+  require clearance(front, point, 1, 1) <= 0, clearance(back, point, 1, 1) > 0
+
+  claim if clearance(back, point, part, whole) <= 0 { clearance(front, point, part, whole) <= 0 }
+
+  prove clearance(back, point, part, whole) - clearance(front, point, part, whole)
+    == whole * (
+      (whole - part) * (exact_edge(back) - exact_edge(front))
+        + part * (clearance(back, point, 1, 1) - clearance(front, point, 1, 1))
+    )
+}
+
+// It's positive if the place that's `part / whole` of the way to `point` is outside the globe.
+pub spec fn clearance(globe: Globe, point: Point, part: Int, whole: Int) -> Int {
+  x = part * point.x - whole * globe.center.x
+  y = part * point.y - whole * globe.center.y
+  x * x + y * y - whole * whole * globe.radius * globe.radius
+}
+
 proof fn covering_is_within_reach(front: Globe, back: Globe) {
   spec reach = front.radius * (back.center.x.abs() + back.center.y.abs())
   claim if disc_covers(front, back) { exact_cross(front.center, back.center).abs() <= reach }
