@@ -23,9 +23,16 @@ pub type Catalog {
   pub readonly bodies: List<Body>,
   positions: Map<Id<Bodies>, Size>,
 }
+  claim every i, body in @bodies { @positions.get(body.id) == i }
+  claim every id, i in @positions { i < @bodies.size and @bodies[i].id == id }
 
 // Returns where the body is in `bodies`, or none if it isn't in this system.
-pub fn Catalog.position(self, id: Id<Bodies>) -> Size? { @positions.get(id) }
+pub fn Catalog.position(self, id: Id<Bodies>) -> Size? {
+  claim every i, body in @bodies { (result == i) == (body.id == id) }
+  claim if result is some(i) { i < @bodies.size }
+
+  @positions.get(id)
+}
 
 pub fn Catalog.body(self, id: Id<Bodies>) -> Body { @bodies[error.found(@position(id))] }
 
@@ -38,7 +45,41 @@ pub fn Catalog.position_for(self, field: Str, id: Id<Bodies>) -> Size {
 // Its bodies have the same positions as the catalog's.
 
 pub fn Catalog.sky(self) -> Sky {
+  claim @describes(result.bodies)
+
   Sky.of(@sky_bodies()) catch _ { panic("every change to a system is checked for loops") }
+}
+
+// Each of these bodies has the size and the orbits that were entered for it.
+pub spec fn Catalog.describes(self, bodies: [sky.Body]) -> Bool {
+  bodies.size == @bodies.size and every i, entered in @bodies {
+    bodies[i].radius == entered.radius_km and @describes_course(entered, bodies[i].course)
+  }
+}
+
+pub spec fn Catalog.describes_course(self, entered: Body, course: Course?) -> Bool {
+  first = entered.orbit else return course is none
+  course is some(found)
+    and @describes_orbit(first, @system.epoch, found.first)
+    and found.transfers.size == entered.transfers.size
+    and every i, transfer in entered.transfers {
+      @describes_orbit(transfer.orbit, transfer.at, found.transfers[i])
+    }
+}
+
+pub spec fn Catalog.describes_orbit(
+  self,
+  entered: entry.Orbit,
+  since: Moment,
+  found: orbit.Orbit,
+) -> Bool {
+  found.parent < @bodies.size
+    and @bodies[found.parent].id == entered.parent_id
+    and found.radius == entered.radius_km
+    and found.period == entered.period_seconds
+    and found.angle == entered.angle_degrees
+    and found.is_clockwise == entered.is_clockwise
+    and found.since == since
 }
 
 fn Catalog.check_chains(self) {
@@ -52,6 +93,8 @@ fn Catalog.check_chains(self) {
 }
 
 fn Catalog.sky_bodies(self) -> List<sky.Body> {
+  claim @describes(result)
+
   @bodies.map(body => {
     first = body.orbit else return sky.Body { radius: body.radius_km }
     transfers = body.transfers.map(transfer => @sky_orbit(transfer.orbit, transfer.at))
@@ -98,9 +141,16 @@ pub fn load(reader: Presenter, edit tx: Tx, system_id: Id<Systems>) -> Catalog {
     select * from {access.orbits(reader)} where system_id = {system_id} order by starts_at
     """)
 
+  Catalog.of(System { id: system_id, name, epoch }, body_rows, orbit_rows)
+}
+
+fn Catalog.of(take system: System, body_rows: [BodyRow], orbit_rows: [OrbitRow]) -> Catalog {
+  claim result.system == old system and result.bodies.size == body_rows.size
+  claim every i, found in body_rows { is_stored_as(result.bodies[i], found, orbit_rows) }
+
   var bodies = List<Body>(), positions = Map<Id<Bodies>, Size>()
   for found in body_rows {
-    positions[found.id] = bodies.size
+    if positions.put(found.id, bodies.size) is not none { panic("an id is a primary key") }
     bodies.push(Body {
       id: found.id,
       name: found.name,
@@ -109,7 +159,10 @@ pub fn load(reader: Presenter, edit tx: Tx, system_id: Id<Systems>) -> Catalog {
     })
   }
 
-  for found in orbit_rows {
+  for done, found in orbit_rows {
+    invariant bodies.size == body_rows.size
+    invariant every i, stored in body_rows { is_stored_as(bodies[i], stored, orbit_rows[..done]) }
+
     edit body = bodies[positions.get(found.body_id) else panic("a foreign key has it")]
     if found.starts_at is some(at) {
       body.transfers.push(Transfer { at, orbit: found.orbit })
@@ -118,7 +171,33 @@ pub fn load(reader: Presenter, edit tx: Tx, system_id: Id<Systems>) -> Catalog {
     }
   }
 
-  Catalog { system: System { id: system_id, name, epoch }, bodies, positions }
+  Catalog { system, bodies, positions }
+}
+
+// The body has what's in its row, and all of its own orbits and no others.
+spec fn is_stored_as(body: Body, stored: BodyRow, orbit_rows: [OrbitRow]) -> Bool {
+  body.id == stored.id
+    and body.name == stored.name
+    and body.kind == stored.kind
+    and body.radius_km == stored.radius_km
+    and body.orbit == first_orbit_in(orbit_rows, stored.id)
+    and body.transfers == transfers_in(orbit_rows, stored.id)
+}
+
+spec fn first_orbit_in(rows: [OrbitRow], id: Id<Bodies>) -> entry.Orbit? {
+  found = try rows.last()
+  if found.body_id == id and found.starts_at is none { return found.orbit }
+  first_orbit_in(rows[..rows.size - 1], id)
+}
+
+spec fn transfers_in(rows: [OrbitRow], id: Id<Bodies>) -> [Transfer] {
+  found = rows.last() else return []
+  earlier = transfers_in(rows[..rows.size - 1], id)
+  if found.body_id == id and found.starts_at is some(at) {
+    earlier + [Transfer { at, orbit: found.orbit }]
+  } else {
+    earlier
+  }
 }
 
 // ## Writing
