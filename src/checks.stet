@@ -7,7 +7,8 @@ import server/verbs { Verbs }
 import ./access { Presenter, Shows }
 import ./catalog { Catalog }
 import ./scene { MinSize, Scene }
-import ./shows { Cue }
+import ./shows { Cue, Show }
+import ./sight
 import ./sky { Sky }
 import ./views { Appearance, Named }
 
@@ -19,20 +20,74 @@ data CueReport { at: Moment, from: Named, passes: Bool, target: Appearance }
 data Report is Json { show_id: Id<Shows>, passes: Bool, cues: List<CueReport> }
 
 fn check_show(reader: Presenter, request: http.Request, id: Id<Shows>) -> Report {
+  // It's the report on the show that was asked for, in that show's own system.
+  claim if succeeds {
+    any report_on(_, _) returned report { identical(result, report) }
+  }
+
+  claim before report_on(show, system) {
+    (last shows.load(id: id) returned found and identical(found, show))
+      and last catalog.load(system_id: show.system_id) returned stored
+      and identical(stored, system)
+  }
+
   (show, system) = db.snapshot(tx => {
     found = shows.load(reader, edit tx, id)
     system_id = found.system_id
     (found, catalog.load(reader, edit tx, system_id))
   })
 
-  request.compute(() => {
-    whole_sky = system.sky()
-    cues = show.cues.map(cue => check_cue(system, whole_sky, cue, show.min_size_degrees))
-    Report { show_id: id, passes: cues.all(cue => cue.passes), cues }
-  })
+  request.compute(() => report_on(show, system))
+}
+
+fn report_on(show: Show, system: Catalog) -> Report {
+  claim result.show_id == show.id and result.cues.size == show.cues.size
+  claim result.passes == every checked in result.cues { checked.passes }
+  claim every i, cue in show.cues {
+    identical(result.cues[i], check_cue(system, system.sky(), cue, show.min_size_degrees))
+  }
+
+  // The brief's rule: a cue fails if a nearer body completely covers its target. So does its show.
+  claim every i, cue in show.cues {
+    if is_covered(cue, system, Scene.of(system.sky(), cue.at)) {
+      not result.cues[i].passes and not result.passes
+    }
+  }
+
+  whole_sky = system.sky()
+  cues = show.cues.map(cue => check_cue(system, whole_sky, cue, show.min_size_degrees))
+  Report { show_id: show.id, passes: cues.all(cue => cue.passes), cues }
+}
+
+spec fn is_covered(cue: Cue, system: Catalog, now: Scene) -> Bool {
+  eye = system.position(cue.from_id) else return false
+  target = system.position(cue.target_id) else return false
+  now.globes.size == system.bodies.size and any other in 0..system.bodies.size {
+    other != eye
+      and other != target
+      and sight.is_nearer(now.seen_from(eye, other), now.seen_from(eye, target))
+      and sight.disc_covers(now.seen_from(eye, other), now.seen_from(eye, target))
+  }
 }
 
 fn check_cue(system: Catalog, whole_sky: Sky, cue: Cue, min_size: MinSize) -> CueReport {
+  proved require whole_sky.bodies.size == system.bodies.size
+
+  // It reports on the cue's target, from the cue's viewpoint, at the cue's moment.
+  spec now = Scene.of(whole_sky, cue.at)
+  claim result.at == cue.at
+  claim system.position(cue.from_id) is some(from)
+    and system.position(cue.target_id) is some(to)
+    and result.from.is_of(system, from)
+    and result.target.is_of(system, to, now.look(from, to, min_size))
+
+  // It passes just when nothing is in the way, and the target is large enough.
+  claim system.position(cue.from_id) is some(from)
+    and system.position(cue.target_id) is some(to)
+    and result.passes
+      == (now.is_clear(from, to)
+        and not now.seen_from(from, to).apparent_size() < F64(min_size.units) / 1e6)
+
   eye = system.position(cue.from_id) else panic("a foreign key keeps a viewpoint in its system")
   target = system.position(cue.target_id) else panic("a foreign key keeps a target in its system")
   sighting = Scene.of(whole_sky, cue.at).look(eye, target, min_size)

@@ -33,7 +33,27 @@ pub data Appearance {
 
 pub Appearance is Json { writes_null = true }
 
+pub spec fn Named.is_of(self, system: Catalog, body: Int) -> Bool {
+  system.bodies.get(body) is some(found) and @id == found.id and @name == found.name
+}
+
+// It says just what the sighting does.
+pub spec fn Appearance.is_of(self, system: Catalog, target: Int, sighting: Sighting) -> Bool {
+  @body.is_of(system, target)
+    and identical(@direction_degrees, sighting.direction)
+    and @distance_km.units == sighting.distance
+    and identical(@size_degrees, sighting.size)
+    and @is_too_small == sighting.is_too_small
+    and if sighting.hidden_by is some(hider) {
+      @hidden_by is some(blamed) and blamed.is_of(system, hider)
+    } else {
+      @hidden_by is none
+    }
+}
+
 pub fn appearance(system: Catalog, target: Size, sighting: Sighting) -> Appearance {
+  claim result.is_of(system, target, sighting)
+
   Appearance {
     body: named(system, target),
     direction_degrees: sighting.direction,
