@@ -80,17 +80,35 @@ fn show_view(
 ) -> View {
   system = db.snapshot(tx => catalog.load(reader, edit tx, system_id))
   eye = system.position_for("from", query.from)
-  request.compute(() => {
-    now = Scene.of(system.sky(), query.at)
-    var bodies = List<Appearance>()
-    for target in 0..system.bodies.size {
-      if target != eye {
-        bodies.push(appearance(system, target, now.look(eye, target, query.min_size_degrees)))
-      }
+  request.compute(() => view_from(system, eye, query.at, query.min_size_degrees))
+}
+
+fn view_from(system: Catalog, eye: Size, at: Moment, min_size: MinSize) -> View {
+  require eye < system.bodies.size
+
+  // It reports once on every other body, in order.
+  claim result.from.is_of(system, eye) and result.at == at
+  claim result.bodies.size == system.bodies.size - 1
+  claim every i, seen in result.bodies {
+    target = if i < eye { i } else { i + 1 }
+    seen.is_of(system, target, Scene.of(system.sky(), at).look(eye, target, min_size))
+  }
+
+  now = Scene.of(system.sky(), at)
+  var bodies = List<Appearance>()
+  for target in 0..system.bodies.size {
+    invariant bodies.size == if target <= eye { target } else { target - 1 }
+    invariant every i, seen in bodies {
+      body = if i < eye { i } else { i + 1 }
+      seen.is_of(system, body, now.look(eye, body, min_size))
     }
 
-    View { from: named(system, eye), at: query.at, bodies }
-  })
+    if target != eye {
+      bodies.push(appearance(system, target, now.look(eye, target, min_size)))
+    }
+  }
+
+  View { from: named(system, eye), at, bodies }
 }
 
 data ChainQuery is http.Query { at: Time }
@@ -105,6 +123,15 @@ fn show_chain(
 ) -> Chain {
   system = db.snapshot(tx => catalog.load(reader, edit tx, system_id))
   body = error.found(system.position(id))
-  chain = request.compute(() => system.sky().chain(body, query.at))
-  Chain { at: query.at, chain: chain.map(link => named(system, link)) }
+  request.compute(() => chain_of(system, body, query.at))
+}
+
+fn chain_of(system: Catalog, body: Size, at: Moment) -> Chain {
+  require body < system.bodies.size
+
+  spec links = system.sky().chain(body, at)
+  claim result.at == at and result.chain.size == links.size
+  claim every i, link in result.chain { link.is_of(system, links[i]) }
+
+  Chain { at, chain: system.sky().chain(body, at).map(link => named(system, link)) }
 }
