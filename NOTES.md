@@ -35,6 +35,7 @@
 - A system's name is unique, and so is a body's within its system. Names and titles have 1 to 100 characters, none of them NUL, and are compared exactly.
 - The central body has the kind `central` and no orbit. It can be renamed and resized, and only goes with its system.
 - A body can't be deleted while anything ever circles it or a cue names it, nor a system while it has a show.
+- `ADMIN_TOKEN` signs in as account 1 for as long as it's set, even if that account is given a new token.
 - Everyone with an account can read every system and show. A show stays in its system, and keeps its author.
 - A cue's target can't be its viewpoint. Cues keep the order they're given in, and their times needn't rise.
 - A show that fails its check can still be saved, and one with no cues passes. A check goes by the sky as it is when it's asked for.

@@ -20,6 +20,8 @@ fn refusal(statement: Sql) -> Text? {
   none
 }
 
+const foreign_key_violation: Str = "23503"
+const unique_violation: Str = "23505"
 const check_violation: Str = "23514"
 
 // In system 1, ship 3 leaves the sun 1 for Mars 2 at one o'clock, and show 1 looks from it at Mars.
@@ -31,6 +33,34 @@ fn add_rows() {
   ship = sol.add(body_json("Ship", "spacecraft", 1, orbit_json(sol.sun), [arrival]))
   _ = sol.add_show([cue_json("00:00:00", ship, mars)])
   _ = add_system("Other")
+}
+
+test "the database refuses a cue that names a body that's gone, or another system's" {
+  with_server(() => {
+    add_rows()
+    expect refusal("update cue set from_id = 4") == foreign_key_violation
+    expect refusal("update cue set target_id = 4") == foreign_key_violation
+    expect refusal("update show set system_id = 2") == foreign_key_violation
+    expect refusal("update cue set target_id = from_id") == check_violation
+
+    // With the orbits gone, only the cue holds its two bodies.
+    expect refusal("delete from orbit") is none
+    expect refusal("delete from body where id = 2") == foreign_key_violation
+    expect refusal("delete from body where id = 3") == foreign_key_violation
+    expect refusal("delete from body where id = 1") is none
+  })
+}
+
+test "the database refuses a second center, two parents at once, or a parent that isn't there" {
+  with_server(() => {
+    add_rows()
+    expect refusal("update body set kind = 'central' where id = 2") == unique_violation
+    expect refusal("update orbit set starts_at = null") == unique_violation
+    expect refusal("update orbit set starts_at = now() where body_id = 3") == unique_violation
+    expect refusal("update orbit set parent_id = 4") == foreign_key_violation
+    expect refusal("update orbit set body_id = 4 where body_id = 2") == foreign_key_violation
+    expect refusal("delete from body where id = 1") == foreign_key_violation
+  })
 }
 
 test "the database refuses a time outside the years 0 to 9999" {
