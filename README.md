@@ -76,16 +76,21 @@ NOTES.md has the finer rules, and the quotas.
 
 These hold for every input, in each call that returns.
 
-- **In any sky that's accepted, every body has exactly one chain of parents to the central body, at every moment.** A sky is only refused for a loop if some body really has no chain at the moment that's named. The chain that's worked out for a body is that chain.
+- **In any sky that's accepted, every body has exactly one chain of parents to the central body, at every moment.** A sky is only refused for a loop if some body really has no chain at the moment that's named. The chain that's reported for a body is that chain.
+- **No route can skip the check for loops.** A route can only get at a system's bodies or orbits, to write them, in `catalog.change` or to delete the whole system, and only once it has locked that system. After each change the system is read back and checked, and if that fails the transaction is made to fail. The proof knows which functions are called, and not what their SQL does.
+- **The sky is the one that's stored.** Each body has the size, the first orbit and the transfers that are in the rows which were read, and each orbit is around the body that its row names.
 - **Every body is at its parent's place plus its current orbit's offset,** and the current orbit is the latest to have begun. The offset's trigonometry is only tested.
-- **The distance between two bodies is the same from either end.** That it's the right distance is only tested.
-- **A target isn't visible if a nearer body covers it.** It's visible just when its size is at least the minimum, no nearer body covers it, and neither it nor the viewpoint is buried in another body. The body that's blamed is one that hides it.
+- **A distance is the length of the line between two bodies' places, to the nearest meter,** and is the same from either end.
+- **A cue fails if a nearer body covers its target.** It passes just when the target's apparent size is at least the show's minimum, no nearer body covers it, and neither it nor the viewpoint is buried in another body. A show passes just when all of its cues do. A check is of the show that was asked for, in its own system, and has each cue at its own moment. Working out an apparent size is only tested.
+- **The body that's blamed is the one in front.** It hides the target, and isn't buried in another that does. Of those, it has the nearest edge. A body whose edge is further never blocks the line to one whose edge is nearer, except where the two overlap.
+- **A view reports on every other body once.** It and a check give each target's own direction, distance, size and hider.
 - "Covers" is an exact formula in whole meters. It's proved that the line to a covered target's middle is blocked, and that a body covers whatever is dead in line and looks no larger. Beyond that, the formula is only tested, against tracing rays.
 
 ## What's only tested, or checked as it runs
 
-- The loop check runs on each change to a body, under a lock on its system, and again for each view, chain and check. That no route skips it, and that changes at the same time can't slip past it, is tested.
-- Directions and apparent sizes are tested, and so is all that lies between HTTP, the tables and the proved code, including that a cue passes just when its target is visible. test/model.py compares the built program with a plain model on random skies.
-- The database keeps each parent and each cue's bodies in their own system, and allows a system only one central body.
-- Roles are tested on every route.
+- The SQL is only tested: that it saves what was sent, reads all of a system's or a show's rows, keeps a write within its system, and takes a lock that makes changes wait their turn. So are reading a request, passing a view's or a chain's query to the proved code, and writing JSON. test/model.py compares the built program with a plain model on random skies.
+- The database doesn't refuse a loop that another program writes. The loop check runs again for each view, chain and check, and those would then fail with 500 until a curator mended the loop.
+- The database checks each write. It keeps each parent and each cue's bodies in their own system, and each time in the years 0 to 9999. It allows a system only one central body, and a body only one orbit from any one moment. Each of those is tested with a bad write.
+- Directions, apparent sizes and an orbit's offset are tested, on examples and on generated values.
+- Roles are tested on every route, and so are the limits on names and times.
 - test/largest.py fills the quotas. At that size, the slowest view or check takes about a second.
