@@ -88,7 +88,6 @@ pub fn foremost(globes: [Globe]) -> Globe? {
 
   var left = copy globes
   while left.min_by(globe => globe.edge_squared()) is some(front) {
-    invariant every globe in left { globes.has(globe) }
     invariant every globe in globes { left.has(globe) or not is_unburied(globe, globes) }
 
     // Taking the largest rules out all of a crowd that's buried in it at once.

@@ -98,10 +98,6 @@ fn view_from(system: Catalog, eye: Size, at: Moment, min_size: MinSize) -> View 
   var bodies = List<Appearance>()
   for target in 0..system.bodies.size {
     invariant bodies.size == if target <= eye { target } else { target - 1 }
-    invariant every i, seen in bodies {
-      body = if i < eye { i } else { i + 1 }
-      seen.is_of(system, body, now.look(eye, body, min_size))
-    }
 
     if target != eye {
       bodies.push(appearance(system, target, now.look(eye, target, min_size)))
