@@ -78,6 +78,7 @@ pub spec fn is_nearer(globe: Globe, other: Globe) -> Bool {
 // Of some globes that overlap on the sky, returns the one in front. That's the one with the nearest
 // edge (see `nearer_edge_is_in_front`), leaving out any that's buried in another.
 pub fn foremost(globes: [Globe]) -> Globe? {
+  claim terminates
   claim (result is none) == globes.is_empty()
   claim if result is some(front) { globes.has(front) and is_unburied(front, globes) }
   claim if result is some(front) {
@@ -88,6 +89,7 @@ pub fn foremost(globes: [Globe]) -> Globe? {
 
   var left = copy globes
   while left.min_by(globe => globe.edge_squared()) is some(front) {
+    decreases left.size
     invariant every globe in globes { left.has(globe) or not is_unburied(globe, globes) }
 
     // Taking the largest rules out all of a crowd that's buried in it at once.
