@@ -1,18 +1,21 @@
 import keys
 import tasks
 import server/db
-import server/scenarios { wait }
+import server/scenarios { Call, wait }
 import server/test_db
-import ./fixtures { add_account, admin, with_server, with_token }
+import ./fixtures {
+  add_account, add_system, admin, body_json, epoch, orbit_json, show_json, system_json, with_server,
+  with_token,
+}
 
 with scenarios, Keys, keys.KeyChecks = fixtures.server_keys()
 
-// Holds a lock for two seconds, as a slow change would.
-fn hold(lock: Sql) {
+// Holds some locks for two seconds, as a slow change would.
+fn hold(locks: [Sql]) {
   with db.Pool = db.new_pool(), db.Db = test_db.of_scene() {
     db.transaction_no_retry(tx => {
-      tx.execute(db.unchecked(lock))
-      _ = tx.one<Int>("select 1")  // This sends the lock.
+      for lock in locks { tx.execute(db.unchecked(lock)) }
+      _ = tx.one<Int>("select 1")  // This sends them.
       wait(2s)
     })
   }
@@ -22,7 +25,7 @@ test "a stolen token can't outlast its replacement by renewing itself just after
   with_server(() => {
     thief = add_account("thief", "admin")
     (_, replaced, renewed) = tasks.all(
-      () => hold("select from account for update"),
+      () => hold(["select from account for update"]),
       () => {
         wait(500ms)
         admin().post("/accounts/2/token", "")
@@ -35,5 +38,55 @@ test "a stolen token can't outlast its replacement by renewing itself just after
 
     expect renewed.status() == 401
     expect with_token("owner", replaced.text_at("token")).get("/systems").status() == 200
+  })
+}
+
+const write_routes = 11
+
+// A request that works, from account 2, for each route that writes.
+fn every_write() -> [Call; write_routes] {
+  (ada, sol, empty) = (add_account("ada", "admin"), add_system(), add_system("Empty"))
+  venus = body_json("Venus", "planet", 5, orbit_json(sol.sun))
+  mars = "{sol.path()}/bodies/{sol.add(venus.replace("Venus", "Mars"))}"
+  show = "/shows/{sol.add_show([])}"
+  [
+    ada.new_request("POST", "/accounts", `{"name":"eve","role":"admin"}`),
+    ada.new_request("POST", "/accounts/1/token", ""),
+    ada.new_request("POST", "/systems", system_json("New")),
+    ada.new_request("PUT", sol.path(), "\{\"name\":\"Home\",\"epoch\":\"{epoch}\"}"),
+    ada.new_request("DELETE", empty.path(), ""),
+    ada.new_request("POST", "{sol.path()}/bodies", venus),
+    ada.new_request("PUT", mars, venus),
+    ada.new_request("DELETE", mars, ""),
+    ada.new_request("POST", "{sol.path()}/shows", show_json("New", [])),
+    ada.new_request("PUT", show, show_json("New", [])),
+    ada.new_request("DELETE", show, ""),
+  ]
+}
+
+test "no write that's under way is saved after its token's replacement has been answered" {
+  route = each(0..write_routes)
+  with_server(() => {
+    write = every_write()[route]
+    (_, written, rows_when_replaced) = tasks.all(
+      // These hold up each of the writes, but not a new token for account 2.
+      () => hold([
+        "lock table system, body, show in share mode",
+        "alter sequence account_id_seq increment 1",
+        "select from account where id = 1 for no key update",
+      ]),
+      () => {
+        wait(500ms)
+        write.send()
+      },
+      () => {
+        wait(1s)
+        expect admin().post("/accounts/2/token", "").status() == 201
+        test_db.read_rows()
+      },
+    )
+
+    expect 200 <= written.status() < 300
+    expect test_db.read_rows() == rows_when_replaced
   })
 }
