@@ -14,6 +14,7 @@
 5. A cue whose target can be seen never fails.
 6. Only curators change the sky, and no presenter changes another's show.
 7. A cue never names a body that's gone, or one from another system.
+8. Once a token has been replaced, nothing more is saved with it.
 
 ## Other rules
 **Orbits**
@@ -35,6 +36,7 @@
 - A system's name is unique, and so is a body's within its system. Names and titles have 1 to 100 characters, none of them NUL, and are compared exactly.
 - The central body has the kind `central` and no orbit. It can be renamed and resized, and only goes with its system.
 - A body can't be deleted while anything ever circles it or a cue names it, nor a system while it has a show.
+- An account's writes take turns. A new token waits for those that are ahead of it, and the rest get 401.
 - `ADMIN_TOKEN` signs in as account 1 for as long as it's set, even if that account is given a new token.
 - Everyone with an account can read every system and show. A show stays in its system, and keeps its author.
 - A cue's target can't be its viewpoint. Cues keep the order they're given in, and their times needn't rise.

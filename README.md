@@ -93,4 +93,5 @@ These hold for every input, in each call that returns.
 - The database checks each write. It keeps each parent and each cue's bodies in their own system, and each time in the years 0 to 9999. It allows a system only one central body, and a body only one orbit from any one moment. Each of those is tested with a bad write.
 - Directions, apparent sizes and an orbit's offset are tested, on examples and on generated values.
 - Roles are tested on every route, and so are the limits on names and times.
+- Each route that writes is tested against the replacement of its token, both just before and just after.
 - test/largest.py fills the quotas. At that size, the slowest view or check takes about a second.

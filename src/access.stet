@@ -19,35 +19,81 @@ pub type Role = presenter | curator | admin
 pub Role is Json
 pub Role is Row
 
-// A handler's first parameter is one of these. Each also lets in the roles above it.
-pub type Presenter = SignedIn<Text>
-pub type Curator = verbs.HasRole<Text, 1>
-pub type Admin = Staff<Text>
+// An account, and the token that it signed in with. ADMIN_TOKEN isn't stored, and has no hash.
+pub type Bearer { account_id: Int, token_hash: [u8; 32]? }
+
+// A handler's first parameter is one of these. Each also lets in the roles above it. A Presenter
+// only reads. The others can reach rows to write, and hold their token until the commit.
+pub type Presenter = SignedIn<Bearer>
+pub type Author = Writer<0>
+pub type Curator = Writer<1>
+pub check Admin { staff: Staff<Bearer> }
+
+pub check Writer<least_role> { pub caller: Presenter }
+
+pub Writer<least_role> is verbs.Caller<Bearer> {
+  checks = ["token"]
+  role = least_role
+
+  // `admit` only refuses those whom `sign_in` now would. Without this line it's also run ahead of a
+  // large body, in a snapshot, where it can't lock a row.
+  never_refuses = true
+
+  fn admit(take by: Presenter, _given: (), edit tx: Tx) -> Writer<least_role> {
+    hold_token(by, edit tx)
+    Writer { caller: by }
+  }
+}
+
+pub Admin is verbs.Caller<Bearer> {
+  checks = ["token"]
+  never_refuses = true  // As for a Writer.
+
+  fn admit(take by: Staff<Bearer>, _given: (), edit tx: Tx) -> Admin {
+    hold_token(http.caller_of_staff(by), edit tx)
+    Admin { staff: by }
+  }
+}
+
+// Fails with 401 if the token has been replaced since `sign_in`, and otherwise makes its
+// replacement wait for this transaction. An account's writes take turns, because a stream of them
+// could keep a shared lock, and so their token, for ever.
+fn hold_token(caller: Presenter, edit tx: Tx) {
+  hash = caller.id.token_hash else return
+  _ = tx.one<Int>("""
+    select id from {Accounts.writable(caller.owner())} where token_hash = {hash} for no key update
+    """)
+    else fail error.new(401, "That token has been replaced.")
+}
 
 // The first migration adds this account.
-const admin_id: Str = "1"
+const first_admin = Bearer { account_id: 1, token_hash: none }
 
 data TokenOwner is Row { id: Int, role: Role }
 
 // The admin's token is a setting. Every other is stored, as its hash.
-pub fn sign_in(request: http.SignInRequest, admin_token: keys.Key) -> auth.SignIn<Text> {
+pub fn sign_in(request: http.SignInRequest, admin_token: keys.Key) -> auth.SignIn<Bearer> {
   proof = auth.verify_key("ADMIN_TOKEN", request.bearer(), admin_token) catch e {
     return auth.key_unavailable(e)
   }
 
   if proof is not none {
-    return auth.by_proof_lookup(proof, _ => :found(copy admin_id, Int(Role.admin)))
+    return auth.by_proof_lookup_with_id(
+      proof,
+      _ => :found(first_admin, Int(Role.admin)),
+      account_name,
+    )
   }
 
-  auth.by_hash(request.bearer(), hash => {
+  auth.by_hash_with_id(request.bearer(), hash => {
     owner = Accounts.whole().find_by_token<TokenOwner>("token_hash", hash) else return :unknown
-    :found("{owner.id}", Int(owner.role))
-  })
+    :found(Bearer { account_id: owner.id, token_hash: hash }, Int(owner.role))
+  }, account_name)
 }
 
-pub fn account_id(caller: Presenter) -> Int {
-  caller.id.to_int() else panic("sign_in gives an account's number")
-}
+fn account_name(bearer: Bearer) -> Text { "{bearer.account_id}" }
+
+pub fn account_id(author: Author) -> Int { author.caller.id.account_id }
 
 // ## Tables
 
@@ -59,7 +105,7 @@ Accounts is tables.OfMember {
 }
 
 pub fn accounts(admin: Admin) -> sql.Writable<Accounts, sql.Everyone> {
-  Accounts.whole().for_staff(admin)
+  Accounts.whole().for_staff(admin.staff)
 }
 
 pub type Systems {}
@@ -121,8 +167,8 @@ pub Shows is row_ids.Table {
 pub fn shows(_: Presenter) -> sql.Rows<Shows> { Shows.rows().read_only() }
 
 // Curators may change any show, since a cue can stand in the way of deleting a body.
-pub fn shows_to_edit(editor: Presenter) -> sql.Writable<Shows, sql.Everyone> {
-  if editor.role >= Int(Role.curator) { return Shows.rows() }
+pub fn shows_to_edit(editor: Author) -> sql.Writable<Shows, sql.Everyone> {
+  if editor.caller.role >= Int(Role.curator) { return Shows.rows() }
   Shows.rows().restrict_to("author_id = {account_id(editor)}")
 }
 
@@ -131,6 +177,6 @@ Cues is tables.Shared { name = "cue" }
 
 pub fn cues(_: Presenter) -> sql.Rows<Cues> { Cues.rows().read_only() }
 
-pub fn cues_to_edit(editor: Presenter) -> sql.Writable<Cues, sql.Everyone> {
+pub fn cues_to_edit(editor: Author) -> sql.Writable<Cues, sql.Everyone> {
   Cues.rows().restrict_to("show_id in (select id from {shows_to_edit(editor)})")
 }

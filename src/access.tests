@@ -64,6 +64,14 @@ fn every_write() -> [Call; write_routes] {
   ]
 }
 
+fn every_row() -> List<List<Text?>> {
+  test_db.rows("""
+    select account::text from account union all select system::text from system
+    union all select body::text from body union all select orbit::text from orbit
+    union all select show::text from show union all select cue::text from cue order by 1
+    """)
+}
+
 test "no write that's under way is saved after its token's replacement has been answered" {
   route = each(0..write_routes)
   with_server(() => {
@@ -82,11 +90,42 @@ test "no write that's under way is saved after its token's replacement has been 
       () => {
         wait(1s)
         expect admin().post("/accounts/2/token", "").status() == 201
-        test_db.read_rows()
+        every_row()
       },
     )
 
     expect 200 <= written.status() < 300
-    expect test_db.read_rows() == rows_when_replaced
+    expect every_row() == rows_when_replaced
+  })
+}
+
+test "a write that's behind its token's replacement is refused" {
+  route = each(0..write_routes)
+  with_server(() => {
+    write = every_write()[route]
+    (_, replaced, written) = tasks.all(
+      () => hold(["select from account where id = 2 for update"]),
+      () => {
+        wait(500ms)
+        admin().post("/accounts/2/token", "")
+      },
+      () => {
+        wait(1s)
+        write.send()
+      },
+    )
+
+    expect replaced.status() == 201 and written.status() == 401
+  })
+}
+
+test "when two admins replace each other's tokens at once, just one of them does" {
+  with_server(() => {
+    callers = [add_account("ada", "admin"), add_account("bo", "admin")]
+    statuses = simulate(only: [], () => tasks.map_index(2, i => {
+      callers[i].post("/accounts/{3 - i}/token", "").status()
+    }))
+
+    expect statuses.sorted() == [201, 401]
   })
 }

@@ -3,11 +3,11 @@ import server/db { Tx }
 import server/http { Created }
 import server/row_ids { Id }
 import server/verbs { Verbs }
-import ./access { Bodies, Curator, Presenter, Systems }
+import ./access { Bearer, Bodies, Curator, Presenter, Systems }
 import ./catalog
 import ./entry { Body, NewBody }
 
-pub fn add_routes(edit router: http.Router<Text>) {
+pub fn add_routes(edit router: http.Router<Bearer>) {
   router.query("GET /systems/:system_id/bodies/:id", show_body)
 
   // One spacecraft may have all of a system's transfers. Checking the largest system for loops

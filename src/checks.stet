@@ -4,7 +4,7 @@ import server/db
 import server/http
 import server/row_ids { Id }
 import server/verbs { Verbs }
-import ./access { Presenter, Shows }
+import ./access { Bearer, Presenter, Shows }
 import ./catalog { Catalog }
 import ./scene { MinSize, Scene }
 import ./shows { Cue, Show }
@@ -12,7 +12,7 @@ import ./sight
 import ./sky { Sky }
 import ./views { Appearance, Named }
 
-pub fn add_routes(edit router: http.Router<Text>) {
+pub fn add_routes(edit router: http.Router<Bearer>) {
   router.read("GET /shows/:id/check", check_show)
 }
 

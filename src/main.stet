@@ -9,7 +9,7 @@ import server/config
 import server/db { Db, Tx }
 import server/http
 import server/row_ids { Id }
-import ./access { Role, Systems }
+import ./access { Bearer, Role, Systems }
 import ./accounts
 import ./bodies
 import ./catalog
@@ -34,7 +34,7 @@ spec fn is_only_one_locked(system_id: Id<Systems>) -> Bool {
     and every access.lock_system(_, _, locked) returned _ { locked == system_id }
 }
 
-fn add_routes(edit router: http.Router<Text>) {
+fn add_routes(edit router: http.Router<Bearer>) {
   accounts.add_routes(edit router)
   systems.add_routes(edit router)
   bodies.add_routes(edit router)

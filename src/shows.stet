@@ -8,12 +8,12 @@ import server/owned
 import server/row
 import server/row_ids { Id }
 import server/verbs { Verbs }
-import ./access { Bodies, Presenter, Shows, Systems }
+import ./access { Author, Bearer, Bodies, Presenter, Shows, Systems }
 import ./catalog { Catalog, System }
 import ./entry { Name, Time }
 import ./scene { MinSize }
 
-pub fn add_routes(edit router: http.Router<Text>) {
+pub fn add_routes(edit router: http.Router<Bearer>) {
   router.query("GET /systems/:system_id/shows", list_shows)
   router.query("GET /shows/:id", load)
   router.change("DELETE /shows/:id", delete_show)
@@ -77,12 +77,12 @@ fn find(reader: Presenter, edit tx: Tx, id: Id<Shows>) -> Heading {
   error.found(tx.find<Heading>(access.shows(reader), id))
 }
 
-fn add_show(author: Presenter, edit tx: Tx, system_id: Id<Systems>, new: NewShow) -> Created<Show> {
-  validate(new.cues, catalog.lock(author, edit tx, system_id))
+fn add_show(author: Author, edit tx: Tx, system_id: Id<Systems>, new: NewShow) -> Created<Show> {
+  validate(new.cues, catalog.lock(author.caller, edit tx, system_id))
 
   author_id = access.account_id(author)
   count = row.required(tx.one<Int>("""
-    select count(*) from {access.shows(author)}
+    select count(*) from {access.shows(author.caller)}
     where system_id = {system_id} and author_id = {author_id}
     """))
   if count >= max_shows {
@@ -94,12 +94,12 @@ fn add_show(author: Presenter, edit tx: Tx, system_id: Id<Systems>, new: NewShow
     values ({system_id}, {author_id}, {new.title}, {new.min_size_degrees}) returning id
     """))
   insert_cues(author, edit tx, system_id, id, new.cues)
-  Created(load(author, edit tx, id))
+  Created(load(author.caller, edit tx, id))
 }
 
-fn replace_show(editor: Presenter, edit tx: Tx, id: Id<Shows>, new: NewShow) -> Show {
+fn replace_show(editor: Author, edit tx: Tx, id: Id<Shows>, new: NewShow) -> Show {
   system_id = find_to_edit(editor, edit tx, id).system_id
-  validate(new.cues, catalog.lock(editor, edit tx, system_id))
+  validate(new.cues, catalog.lock(editor.caller, edit tx, system_id))
 
   tx.must_change("""
     update {access.shows_to_edit(editor)}
@@ -107,19 +107,19 @@ fn replace_show(editor: Presenter, edit tx: Tx, id: Id<Shows>, new: NewShow) -> 
     """)
   tx.execute("delete from {access.cues_to_edit(editor)} where show_id = {id}")
   insert_cues(editor, edit tx, system_id, id, new.cues)
-  load(editor, edit tx, id)
+  load(editor.caller, edit tx, id)
 }
 
 // Its cues go with it.
-fn delete_show(editor: Presenter, edit tx: Tx, id: Id<Shows>) {
+fn delete_show(editor: Author, edit tx: Tx, id: Id<Shows>) {
   _ = find_to_edit(editor, edit tx, id)
   tx.must_change("delete from {access.shows_to_edit(editor)} where id = {id}")
 }
 
 // Everyone can see that a show exists, so another's gets 403 and not 404.
-fn find_to_edit(editor: Presenter, edit tx: Tx, id: Id<Shows>) -> Heading {
+fn find_to_edit(editor: Author, edit tx: Tx, id: Id<Shows>) -> Heading {
   if tx.find<Heading>(access.shows_to_edit(editor), id) is some(found) { return found }
-  _ = find(editor, edit tx, id)
+  _ = find(editor.caller, edit tx, id)
   fail error.forbidden("Only its author or a curator may change a show.")
 }
 
@@ -134,7 +134,7 @@ fn validate(cues: [NewCue], system: Catalog) {
 }
 
 fn insert_cues(
-  editor: Presenter,
+  editor: Author,
   edit tx: Tx,
   system_id: Id<Systems>,
   show_id: Id<Shows>,

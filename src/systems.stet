@@ -6,11 +6,11 @@ import server/http { Created }
 import server/owned
 import server/row_ids { Id }
 import server/verbs { Verbs }
-import ./access { Curator, Presenter, Systems }
+import ./access { Bearer, Curator, Presenter, Systems }
 import ./catalog { NewCenter, System }
 import ./entry { Body, Name, Time }
 
-pub fn add_routes(edit router: http.Router<Text>) {
+pub fn add_routes(edit router: http.Router<Bearer>) {
   router.read("GET /systems", list_systems)
   router.change("POST /systems", create_system)
   router.query("GET /systems/:system_id", show_system)

@@ -5,13 +5,13 @@ import server/db
 import server/http
 import server/row_ids { Id }
 import server/verbs { Verbs }
-import ./access { Bodies, Presenter, Systems }
+import ./access { Bearer, Bodies, Presenter, Systems }
 import ./catalog { Catalog }
 import ./entry { Time }
 import ./orbit { Kilometers }
 import ./scene { MinSize, Scene, Sighting }
 
-pub fn add_routes(edit router: http.Router<Text>) {
+pub fn add_routes(edit router: http.Router<Bearer>) {
   router.read("GET /systems/:system_id/view", show_view)
   router.read("GET /systems/:system_id/bodies/:id/chain", show_chain)
 }
