@@ -62,6 +62,17 @@ test "a clockwise orbit is at the same place as its twin, and then opposite it" 
   })
 }
 
+test "from a radius above it, Mars is just 60 degrees across, and so isn't too small for that" {
+  with_server(() => {
+    sol = add_system()
+    mars = sol.add(body_json("Mars", "planet", 3390, orbit_json(sol.sun, km: 1_000_000)))
+    ship = sol.add(body_json("Ship", "spacecraft", 1, orbit_json(mars, km: 6780)))
+    seen = view(sol, ship, "00:00:00", "&min_size_degrees=60")
+    expect seen.json_at("bodies.1.is_too_small") == "false"
+    expect seen.json_at("bodies.1.size_degrees") == "60"
+  })
+}
+
 test "a view needs a time, and a body of its own system" {
   with_server(() => {
     (sol, other) = (add_system(), add_system("Other"))
