@@ -47,6 +47,28 @@ test "a target of just the least size can be seen" {
   expect scene.look(0, 1, 180.000001).is_too_small
 }
 
+type Scale = Int where 1 <= it <= 200_000_000_000_000
+
+// In whole meters, the cosine of an apparent size is a fraction. By Niven's theorem, a size under
+// 360 degrees can then only be a decimal, as a least size is, if it's 60, 90, 120 or 180. No two
+// whole coordinates give 120, so these are all the ties that there can be.
+test "at every size that can tie with the least size, the target can be seen" (scale: Scale) {
+  ties: List<(Int, Int, MinSize)> = [
+    (10, 0, 60),
+    (-6, 8, 60),
+    (5, 5, 90),
+    (1, -7, 90),
+    (0, 5, 180),
+    (-3, -4, 180),
+  ]
+  for (x, y, degrees) in ties {
+    target = Globe { center: Point { x: x * scale, y: y * scale }, radius: 5 * scale }
+    scene = Scene { globes: [globe(0, 1), target] }
+    expect scene.look(0, 1, degrees).is_visible()
+    expect scene.look(0, 1, degrees + 0.000001).is_too_small
+  }
+}
+
 fn globe(x: Int, radius: Int) -> Globe { Globe { center: Point { x, y: 0 }, radius } }
 
 test "of two bodies that hide a target, the one in front is named" {
