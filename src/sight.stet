@@ -44,6 +44,10 @@ pub fn Globe.direction(self) -> F64? {
 // The angle from edge to edge, in degrees. From inside, a globe fills the sky.
 pub fn Globe.apparent_size(self) -> F64 {
   if @surrounds_eye() { return 360.0 }
+
+  // Of the sizes that can tie with a least size, this is the one that the formula would round.
+  if dot(@center, @center) == square(2 * @radius) { return 60.0 }
+
   2.0 * F64(@radius).atan2(F64(@edge_squared()).sqrt()).to_degrees()
 }
 

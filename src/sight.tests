@@ -8,7 +8,7 @@ test "direction, distance and size" {
   expect globe(7, 0, 1).direction() == 0.0 and globe(0, -7, 1).direction() == 270.0
   expect globe(1_000_000_000_000_000_000, -1, 1).direction() == 0.0
   expect globe(0, 0, 1).direction() is none
-  expect globe(0, 10, 5).apparent_size().is_near(60.0, 1e-12)
+  expect globe(0, 10, 5).apparent_size() == 60.0
   expect globe(0, 10, 10).apparent_size() == 180.0 and globe(0, 10, 11).apparent_size() == 360.0
 }
 
