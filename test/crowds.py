@@ -35,6 +35,21 @@ def pairs():
         yield globe(f"Outer {i}", 11 * 10**8 + 1, 2 * 10**9, degrees)
 
 
+def decoys():
+    """The small bodies share an outer one, and as many others are larger but bury nothing."""
+    yield globe("Outer", 2 * 10**8, 10**9)
+    for i in range(HALF):
+        yield globe(f"Buried {i}", 10**6, 9 * 10**8 + i)
+        yield globe(f"Decoy {i}", 10**9, 10**10 + i)
+
+
+def nest():
+    """Each body is inside the last, and has a nearer edge."""
+    yield globe("Outer", 10**9, 2 * 10**9)
+    for i in range(1, 2 * HALF):
+        yield globe(f"Buried {i}", 10**9 - i * 10**6, 2 * 10**9 - i * (10**6 - 1))
+
+
 def time_check(show, hider):
     """Returns the best of three times, since other scripts run beside this one."""
     times = []
@@ -63,4 +78,5 @@ def try_crowd(crowd):
 
 
 with running():
-    try_crowd(pairs)
+    for crowd in [decoys, nest, pairs]:
+        try_crowd(crowd)
