@@ -94,4 +94,4 @@ These hold for every input, in each call that returns.
 - Directions, apparent sizes and an orbit's offset are tested, on examples and on generated values.
 - Roles are tested on every route, and so are the limits on names and times.
 - Each route that writes is tested against the replacement of its token, both just before and just after.
-- test/largest.py fills the quotas. At that size, the slowest view or check takes about a second.
+- test/largest.py fills the quotas, and test/crowds.py times the worst ways for a whole system to hide one target. At that size, the slowest view or check takes under a second.

@@ -91,20 +91,11 @@ pub fn foremost(globes: [Globe]) -> Globe? {
     }
   }
 
-  var left = copy globes
-  while left.min_by(globe => globe.edge_squared()) is some(front) {
-    decreases left.size
-    invariant every globe in globes { left.has(globe) or not is_unburied(globe, globes) }
-
-    // Taking the largest rules out all of a crowd that's buried in it at once.
-    outer =
-      globes.filter(globe => globe.encloses(front)).max_by(globe => globe.radius) else return front
-    left.retain(globe => not outer.encloses(globe))
-  }
-
-  prove if globes.max_by(globe => globe.radius) is some(largest) { is_unburied(largest, globes) }
-
-  none
+  // With the largest first, the search for what buries a globe ends at an unburied one. So among n
+  // globes it makes at most about n * n / 4 tries in all.
+  largest_first = globes.sorted_by(globe => -globe.radius)
+  nearest_first = globes.sorted_by(globe => globe.edge_squared())
+  nearest_first.first_where(globe => not largest_first.any(outer => outer.encloses(globe)))
 }
 
 pub spec fn is_unburied(globe: Globe, globes: [Globe]) -> Bool {

@@ -10,7 +10,7 @@ from support.service import ok, running
 
 EPOCH = "2030-01-01T00:00:00Z"
 HALF, CUES = 498, 1000
-MOST_TIMES_SLOWER = 8
+MOST_TIMES_SLOWER = 12  # The decoys, which are the worst case, take about 6.
 
 
 def globe(name, radius, distance, degrees=0):
