@@ -3,6 +3,7 @@ import error
 import json { Json }
 import sql { Row }
 import server/db { Tx }
+import server/marks
 import server/row
 import server/row_ids { Id }
 import ./access { Bodies, Curator, Presenter, Systems }
@@ -204,14 +205,12 @@ spec fn transfers_in(rows: [OrbitRow], id: Id<Bodies>) -> [Transfer] {
 
 pub data NewCenter is Json { name: Name, radius_km: Radius }
 
+// It's `pure` so that it can't keep the rows that it may write, for use after the check.
+type Write = pure fn(edit Tx, Catalog) fails error.Error allowing marks.InTx
+
 // Every write to a system's bodies or orbits is made in `write`, as the claims in main.stet say. It
 // gets the system as it was, and this returns the system as it's then stored.
-fn change(
-  curator: Curator,
-  edit tx: Tx,
-  system_id: Id<Systems>,
-  write: fn(edit Tx, Catalog) fails error.Error,
-) -> Catalog {
+fn change(curator: Curator, edit tx: Tx, system_id: Id<Systems>, write: Write) -> Catalog {
   claim before run_write(_, _, _) { access.lock_system(id: system_id) returned _ }
 
   // After the write, the system is read back, and has no loop at any moment.
@@ -240,9 +239,7 @@ fn change(
 }
 
 // This gives the call a name, for the claims above.
-fn run_write(edit tx: Tx, before: Catalog, write: fn(edit Tx, Catalog) fails error.Error) {
-  write(edit tx, before)
-}
+fn run_write(edit tx: Tx, before: Catalog, write: Write) { write(edit tx, before) }
 
 // This is for a system that was added in the same transaction.
 pub fn add_center(curator: Curator, edit tx: Tx, system_id: Id<Systems>, new: NewCenter) {
