@@ -5,6 +5,9 @@
 - **Is a "nearer" body one whose center is nearer, or one that's in front?** From a low orbit, a planet can hide a craft that's nearer than the planet's own center. We count both, since the audience can't see the target either way.
 - **How small is "too small to see", and does it fail a cue?** We let each show say, with one arcminute as the default, and it fails the cue.
 - **May a body circle a spacecraft?** We allow it, as for a probe and its mother ship.
+- **Will any other program write to the database?** We assume not. It could save a loop, which breaks that system's views until it's mended. Having the database refuse loops made a change to a tangled system take 5 s, and not 0.1 s.
+- **Should an admin be able to list, demote or remove accounts?** Access can only be ended by replacing a token, so the accounts that a stolen admin's token made have to be found in SQL. `ADMIN_TOKEN` only ends when that setting is changed.
+- **Is everyone with an account trusted not to flood the service?** We assume so. Nothing limits their rate of requests, or how many replies are kept for a day under their idempotency keys.
 
 ## Rules that must always hold
 1. At any moment, every body has exactly one chain of parents to the central body.
@@ -22,7 +25,7 @@
 - A transfer takes effect at its very moment. The craft jumps to its new orbit, with no flight between.
 - Only spacecraft have transfers, and no two of a craft's are at the same moment. Otherwise a kind is just a label, so a moon may circle anything.
 - A change is refused if it would make a loop of parents at any moment, past or future.
-- Each link of a chain is rounded to the meter.
+- Each link of a chain is rounded to the meter. On orbits near the widest allowed, it can be out by a few meters.
 
 **Seeing**
 - Bodies are spheres. The eye is at the center of the viewpoint's body, which doesn't block the view, and distances are from center to center.

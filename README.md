@@ -77,7 +77,7 @@ NOTES.md has the finer rules, and the quotas.
 These hold for every input, in each call that returns.
 
 - **In any sky that's accepted, every body has exactly one chain of parents to the central body, at every moment.** A sky is only refused for a loop if some body really has no chain at the moment that's named. The chain that's reported for a body is that chain.
-- **No route can skip the check for loops.** A route can only get at a system's bodies or orbits, to write them, in `catalog.change` or to delete the whole system, and only once it has locked that system. After each change the system is read back and checked, and if that fails the transaction is made to fail. The proof knows which functions are called, and not what their SQL does.
+- **No route can skip the check for loops.** A route can only get at a system's bodies or orbits, to write them, in `catalog.change` or to delete the whole system, and only once it has locked that system. After each change the system is read back and checked, and if that fails the transaction is made to fail. The proof knows which functions are called, and not what their SQL does. It doesn't cover a new way to those tables that's added to src/access.stet.
 - **The sky is the one that's stored.** Each body has the size, the first orbit and the transfers that are in the rows which were read, and each orbit is around the body that its row names.
 - **Every body is at its parent's place plus its current orbit's offset,** and the current orbit is the latest to have begun. The offset's trigonometry is only tested.
 - **A distance is the length of the line between two bodies' places, to the nearest meter,** and is the same from either end.
@@ -88,8 +88,8 @@ These hold for every input, in each call that returns.
 
 ## What's only tested, or checked as it runs
 
-- The SQL is only tested: that it saves what was sent, reads all of a system's or a show's rows, keeps a write within its system, and takes a lock that makes changes wait their turn. So are reading a request, passing a view's or a chain's query to the proved code, and writing JSON. test/model.py compares the built program with a plain model on random skies.
-- The database doesn't refuse a loop that another program writes. The loop check runs again for each view, chain and check, and those would then fail with 500 until a curator mended the loop.
+- The SQL is only tested: that it saves what was sent, reads all of a system's or a show's rows, keeps a write within its system, and takes a lock that makes changes wait their turn. So are reading a request, passing the rows that were read and a view's or a chain's query to the proved code, and writing JSON. test/model.py compares the built program with a plain model on random skies.
+- The database doesn't refuse a loop that another program writes. The loop check runs again for each view, chain and check, and those would then fail with 500 until a curator mended the loop. A change has to leave no loop at all, so two loops that no one body can mend have to be mended in SQL.
 - The database checks each write. It keeps each parent and each cue's bodies in their own system, and each time in the years 0 to 9999. It allows a system only one central body, and a body only one orbit from any one moment. Each of those is tested with a bad write.
 - Directions, apparent sizes and an orbit's offset are tested, on examples and on generated values.
 - Roles are tested on every route, and so are the limits on names and times.
