@@ -7,6 +7,9 @@ import ./fixtures {
 
 with scenarios, Keys, keys.KeyChecks = fixtures.server_keys()
 
+const first_time: Str = "0000-01-01T00:00:00Z"
+const last_time: Str = "9999-12-31T23:59:59.999999Z"
+
 // Sends the time to every route that takes one. Returns each reply, and the field that had it.
 fn send_time(time: Str) -> List<(Reply, Text)> {
   sol = add_system("Sol {time}")
@@ -17,6 +20,7 @@ fn send_time(time: Str) -> List<(Reply, Text)> {
   craft = body_json("Ark", "spacecraft", 1, orbit_json(sol.sun), [transfer])
   tour = show_json("Tour", [cue_json("00:00:00", sol.sun, ship).replace(epoch, time)])
   query = "at={time.percent_encode()}"
+  timeline = "{sol.path()}/timeline?from={ship}&target={sol.sun}&step_seconds=1000000000000"
   [
     (admin().post("/systems", system_json(time).replace(epoch, time)), "epoch"),
     (admin().put(sol.path(), "\{\"name\":\"Home {time}\",\"epoch\":\"{time}\"}"), "epoch"),
@@ -26,14 +30,16 @@ fn send_time(time: Str) -> List<(Reply, Text)> {
     (admin().put("/shows/{show}", tour), "cues[0].at"),
     (admin().get("{sol.path()}/view?from={ship}&{query}"), "at"),
     (admin().get("{sol.path()}/bodies/{ship}/chain?{query}"), "at"),
+    (admin().get("{timeline}&start={time.percent_encode()}&end={last_time}"), "start"),
+    (admin().get("{timeline}&start={first_time}&end={time.percent_encode()}"), "end"),
   ]
 }
 
 test "every route takes the first and last times of the years 0 to 9999" {
   with_server(() => {
-    for time in ["0000-01-01T00:00:00Z", "9999-12-31T23:59:59.999999Z"] {
+    for time in [first_time, last_time] {
       expect send_time(time).map(((reply, _)) => reply.status())
-        == [201, 200, 201, 200, 201, 200, 200, 200]
+        == [201, 200, 201, 200, 201, 200, 200, 200, 200, 200]
     }
   })
 }

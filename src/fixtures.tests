@@ -88,3 +88,49 @@ pub fn show_json(title: Str, cues: [Text]) -> Text {
 pub fn TestSystem.add_show(self, cues: [Text]) -> Int {
   admin().post("{@path()}/shows", show_json("Tour", cues)).int_at("id")
 }
+
+// ## The README's system
+// It has to be the first that's added, so that its bodies have these ids.
+
+pub const sun_id = 1
+pub const earth_id = 2
+pub const moon_id = 3
+pub const probe_id = 4
+
+pub fn add_readme_system() -> TestSystem {
+  center = `{"name":"Sun","radius_km":696000}`
+  added =
+    admin().post("/systems", "\{\"name\":\"Sol\",\"epoch\":\"{epoch}\",\"central_body\":{center}}")
+  sol = TestSystem { id: added.int_at("id"), sun: added.int_at("bodies.0.id") }
+
+  year = `{"parent_id":1,"radius_km":149600000,"period_seconds":31558150}`
+  month = `{"parent_id":2,"radius_km":363300,"period_seconds":2360592,"angle_degrees":180}`
+  _ = sol.add(body_json("Earth", "planet", 6371, year))
+  _ = sol.add(body_json("Moon", "moon", 1737, month))
+  expect probe_id == sol.add("""
+    \{"name":"Probe","kind":"spacecraft","radius_km":0.002,
+    "orbit":\{"parent_id":2,"radius_km":6771,"period_seconds":5550},
+    "transfers":[\{"at":"2030-01-04T00:00:00Z",
+      "orbit":\{"parent_id":3,"radius_km":1837,"period_seconds":7060}}]}
+    """)
+  sol
+}
+
+// A time within an hour of its eclipse, which is at the epoch.
+pub fn near_eclipse(time_of_day: Str) -> Text {
+  if time_of_day.starts_with("23") { "2029-12-31T{time_of_day}Z" } else { at(time_of_day) }
+}
+
+// Describes each of a list of stretches, as in "23:59:08 to 00:00:52 behind Moon".
+pub fn stretches_at(reply: Reply, path: Str) -> List<Text> {
+  List.filled_by(reply.int_at("{path}.size"), i => {
+    times = ["first", "last"].map(end => copy reply.text_at("{path}.{i}.{end}")[11..19])
+    var words = times.join(" to ")
+    if reply.json_at("{path}.{i}.hidden_by") != "null" {
+      words += " behind {reply.text_at("{path}.{i}.hidden_by.name")}"
+    }
+
+    if reply.json_at("{path}.{i}.is_too_small") != "false" { words += " too small" }
+    words
+  })
+}

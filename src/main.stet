@@ -17,6 +17,7 @@ import ./checks
 import ./database
 import ./shows
 import ./systems
+import ./timelines
 import ./views
 
 // No route can write a system's bodies or orbits except in that system's `catalog.change`, which
@@ -39,6 +40,7 @@ fn add_routes(edit router: http.Router<Bearer>) {
   systems.add_routes(edit router)
   bodies.add_routes(edit router)
   views.add_routes(edit router)
+  timelines.add_routes(edit router)
   shows.add_routes(edit router)
   checks.add_routes(edit router)
   router.health("/healthz", () => true)

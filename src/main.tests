@@ -45,6 +45,8 @@ fn set_up_team(name: Str) -> Customer {
   }
 
   _ = curator.get("{sol.path()}/view?from={mars}&at={fixtures.epoch}")
+  minute = "start={fixtures.epoch}&end={fixtures.at("00:01:00")}"
+  _ = curator.get("{sol.path()}/timeline?from={mars}&target={sol.sun}&{minute}")
 
   tour = show_json(name, [cue_json("00:00:00", sol.sun, mars)])
   show = author.post("{sol.path()}/shows", tour).int_at("id")

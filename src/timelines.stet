@@ -1,0 +1,84 @@
+// The route that says when a target can be seen.
+import json { Json }
+import server/db
+import server/http
+import server/row_ids { Id }
+import server/verbs { Verbs }
+import ./access { Bearer, Bodies, Presenter, Systems }
+import ./catalog { Catalog }
+import ./entry { Time }
+import ./scene { MinSize }
+import ./stretches { Gaze, Span, Step, Stretch }
+import ./views { Named }
+
+pub fn add_routes(edit router: http.Router<Bearer>) {
+  router.read("GET /systems/:system_id/timeline", show_timeline)
+}
+
+const max_stretches = 1000
+const max_placings = 10_000_000  // Each moment that's judged places all of the system's bodies.
+
+pub data StretchReport { first: Moment, last: Moment, hidden_by: Named?, is_too_small: Bool }
+pub StretchReport is Json { writes_null = true }
+
+pub fn report_on(system: Catalog, span: Span, stretch: Stretch) -> StretchReport {
+  StretchReport {
+    first: span.moment(stretch.first),
+    last: span.moment(stretch.last),
+    hidden_by: stretch.verdict.hidden_by.map(other => views.named(system, other)),
+    is_too_small: stretch.verdict.is_too_small,
+  }
+}
+
+data TimelineQuery is http.Query {
+  from: Id<Bodies>,
+  target: Id<Bodies>,
+  start: Time,
+  end: Time,
+  step_seconds: Step = 1,
+  min_size_degrees: MinSize = scene.one_arcminute,
+}
+
+data Timeline is Json { from: Named, target: Named, stretches: List<StretchReport>, next: Moment? }
+
+fn show_timeline(
+  reader: Presenter,
+  request: http.Request,
+  system_id: Id<Systems>,
+  query: TimelineQuery,
+) -> Timeline {
+  system = db.snapshot(tx => catalog.load(reader, edit tx, system_id))
+  (gaze, span) = (query.gaze(system), query.span(system))
+  request.compute(() => timeline_of(system, gaze, span))
+}
+
+fn TimelineQuery.gaze(self, system: Catalog) -> Gaze {
+  eye = system.position_for("from", @from)
+  target = system.position_for("target", @target)
+  if target == eye { fail entry.invalid("target", "is also the viewpoint") }
+
+  Gaze { eye, target, min_size: @min_size_degrees }
+}
+
+fn TimelineQuery.span(self, system: Catalog) -> Span {
+  if @end < @start { fail entry.invalid("end", "is before the start") }
+
+  span = Span.until(@start, @end, @step_seconds)
+  allowed = max_placings / system.bodies.size
+  if span.last >= allowed {
+    fail entry.invalid("end", "is too far from the start, as this system allows {allowed} moments")
+  }
+
+  span
+}
+
+fn timeline_of(system: Catalog, gaze: Gaze, span: Span) -> Timeline {
+  found = gaze.follow(system.sky(), span, max_stretches)
+  reached = found[found.size - 1].last
+  Timeline {
+    from: views.named(system, gaze.eye),
+    target: views.named(system, gaze.target),
+    stretches: found.map(stretch => report_on(system, span, stretch)),
+    next: if reached < span.last { span.moment(reached + 1) } else { none },
+  }
+}

@@ -1,0 +1,149 @@
+import keys
+import server/scenarios { Reply, anonymous }
+import ./fixtures {
+  add_account, add_readme_system, add_system, admin, at, body_json, earth_id, epoch, moon_id,
+  near_eclipse, probe_id, stretches_at, sun_id, system_json, with_server,
+}
+
+with scenarios, Keys, keys.KeyChecks = fixtures.server_keys()
+
+fn path(from: Int, target: Int, start: Str, end: Str) -> Text {
+  "/systems/1/timeline?from={from}&target={target}&start={start}&end={end}"
+}
+
+fn timeline(from: Int, target: Int, start: Str, end: Str, more: Str = "") -> Reply {
+  admin().get(path(from, target, start, end) + more)
+}
+
+fn eclipse(start: Str, end: Str, more: Str = "") -> Reply {
+  timeline(earth_id, sun_id, near_eclipse(start), near_eclipse(end), more)
+}
+
+test "a timeline finds an eclipse to the second" {
+  with_server(() => {
+    _ = add_readme_system()
+    found = eclipse("23:00:00", "01:00:00")
+    expect stretches_at(found, "stretches")
+      == ["23:00:00 to 23:59:07", "23:59:08 to 00:00:52 behind Moon", "00:00:53 to 01:00:00"]
+    expect not found.contains("next")
+  })
+}
+
+test "a timeline only judges its steps" {
+  with_server(() => {
+    _ = add_readme_system()
+    expect stretches_at(eclipse("23:50:00", "00:10:30", "&step_seconds=60"), "stretches")
+      == ["23:50:00 to 23:59:00", "00:00:00 to 00:00:00 behind Moon", "00:01:00 to 00:10:00"]
+    expect stretches_at(eclipse("23:58:00", "00:02:00", "&step_seconds=240"), "stretches")
+      == ["23:58:00 to 00:02:00"]
+    expect eclipse("00:00:00", "00:00:00", "&step_seconds=60").body
+      == """
+        \{"from":\{"id":2,"name":"Earth"},"target":\{"id":1,"name":"Sun"},"stretches":[\{
+        "first":"2030-01-01T00:00:00.000Z","last":"2030-01-01T00:00:00.000Z",
+        "hidden_by":\{"id":3,"name":"Moon"},"is_too_small":false}]}
+        """.replace("\n", "")
+
+    // A fraction of a second in the start is in every step.
+    expect eclipse("00:10:00.000001", "00:10:02").text_at("stretches.0.last")
+      == at("00:10:01.000001")
+  })
+}
+
+test "a timeline goes by its least size, and by a transfer from its very moment" {
+  with_server(() => {
+    _ = add_readme_system()
+    (start, end) = ("2030-01-03T23:59:58Z", "2030-01-04T00:00:02Z")
+    expect stretches_at(timeline(moon_id, probe_id, start, end), "stretches")
+      == ["23:59:58 to 00:00:02 too small"]
+    zoomed = timeline(moon_id, probe_id, start, end, "&min_size_degrees=0.0001")
+    expect stretches_at(zoomed, "stretches")
+      == ["23:59:58 to 23:59:59 too small", "00:00:00 to 00:00:02"]
+  })
+}
+
+// From body 2, body 3 is behind the sun at every odd second.
+fn add_blinker() {
+  _ = admin().post("/systems", system_json("Blinker").replace(":100}", ":10}"))
+  for (name, km, period) in [("A", 100, 1_000_000_000_000), ("B", 50, 2)] {
+    orbit = "\{\"parent_id\":1,\"radius_km\":{km},\"period_seconds\":{period}}"
+    expect admin().post("/systems/1/bodies", body_json(name, "planet", 1, orbit)).status() == 201
+  }
+}
+
+test "a timeline stops after 1,000 stretches, and goes on from its next" {
+  with_server(() => {
+    add_blinker()
+    page = json.decode<Page>(timeline(2, 3, epoch, at("00:25:00")).body)
+    expect page.stretches.size == 1000 and page.next == "2030-01-01T00:16:40.000Z"
+    rest = json.decode<Page>(timeline(2, 3, page.next else "", at("00:25:00")).body)
+    expect rest.stretches.size == 501 and rest.next is none
+
+    for second, stretch in page.stretches + rest.stretches {
+      expect stretch.first == page.stretches[0].first + 1s * second
+        and stretch.last == stretch.first
+      expect stretch.hidden_by?.name == if second % 2 == 1 { "Sun" } else { none }
+      expect not stretch.is_too_small
+    }
+
+    expect not timeline(2, 3, epoch, at("00:16:39")).contains("next")
+    expect timeline(2, 3, epoch, at("00:16:40")).text_at("next") == at("00:16:40.000")
+    expect stretches_at(timeline(2, 3, epoch, at("00:25:00"), "&step_seconds=2"), "stretches")
+      == ["00:00:00 to 00:25:00"]
+  })
+}
+
+data Page is Json { stretches: List<StretchReport>, next: Text? }
+
+test "a timeline's moments, times its system's bodies, may be 10,000,000 at most" {
+  with_server(() => {
+    add_blinker()
+
+    // These are 3,333,332 and 3,333,333 steps long. Only the first 1,000 stretches are worked out.
+    for (step, longest, too_long) in [
+      (1, "2030-02-08T13:55:32.999999Z", "2030-02-08T13:55:33Z"),
+      (3, "2030-04-26T17:46:38.999999Z", "2030-04-26T17:46:39Z"),
+    ] {
+      expect timeline(2, 3, epoch, longest, "&step_seconds={step}").status() == 200
+      refused = timeline(2, 3, epoch, too_long, "&step_seconds={step}")
+      expect refused.status() == 400 and refused.text_at("field") == "end"
+      expect refused.text_at("error").contains("allows 3333333 moments")
+    }
+  })
+}
+
+test "a timeline can span the whole calendar" {
+  with_server(() => {
+    add_blinker()
+    (start, end) = ("0000-01-01T00:00:00.000Z", "9999-12-31T23:59:59.999999Z")
+    expect timeline(2, 1, start, end, "&step_seconds=1000000000000").text_at("stretches.0.last")
+      == start
+    expect timeline(2, 1, start, end, "&step_seconds=315569519999").text_at("stretches.0.last")
+      == "9999-12-31T23:59:59.000Z"
+  })
+}
+
+test "a timeline needs an account, and names the field that's wrong" {
+  with_server(() => {
+    (_, other) = (add_readme_system(), add_system("Other"))
+    good = path(earth_id, sun_id, epoch, epoch)
+    expect add_account("pat", "presenter").get(good).status() == 200
+    expect anonymous().get(good).status() == 401
+    expect admin().get(good.replace("systems/1", "systems/9")).status() == 404
+
+    for (wrong, field) in [
+      (path(other.sun, sun_id, epoch, epoch), "from"),
+      (path(earth_id, other.sun, epoch, epoch), "target"),
+      (path(earth_id, earth_id, epoch, epoch), "target"),
+      (path(earth_id, sun_id, at("00:00:00.000001"), epoch), "end"),
+      (path(earth_id, sun_id, epoch, "2030-01-29T22:26:40Z"), "end"),
+      (good.replace("start", "begin"), "start"),
+      ("{good}&step_seconds=0", "step_seconds"),
+      ("{good}&step_seconds=1.5", "step_seconds"),
+      ("{good}&step_seconds=1000000000001", "step_seconds"),
+      ("{good}&min_size_degrees=360.000001", "min_size_degrees"),
+    ] {
+      refused = admin().get(wrong)
+      expect refused.status() == 400 and refused.text_at("field") == field
+    }
+  })
+}
