@@ -70,26 +70,28 @@ spec fn is_covered(cue: Cue, system: Catalog, now: Scene) -> Bool {
   }
 }
 
-fn check_cue(system: Catalog, whole_sky: Sky, cue: Cue, min_size: MinSize) -> CueReport {
+fn check_cue(system: Catalog, whole_sky: Sky, cue: Cue, show_min_size: MinSize) -> CueReport {
   proved require whole_sky.bodies.size == system.bodies.size
 
   // It reports on the cue's target, from the cue's viewpoint, at the cue's moment.
   spec now = Scene.of(whole_sky, cue.at)
+  spec least = cue.min_size_degrees else show_min_size
   claim result.at == cue.at
   claim system.position(cue.from_id) is some(from)
     and system.position(cue.target_id) is some(to)
     and result.from.is_of(system, from)
-    and result.target.is_of(system, to, now.look(from, to, min_size))
+    and result.target.is_of(system, to, now.look(from, to, least))
 
   // It passes just when nothing is in the way, and the target is large enough.
   claim system.position(cue.from_id) is some(from)
     and system.position(cue.target_id) is some(to)
     and result.passes
       == (now.is_clear(from, to)
-        and not now.seen_from(from, to).apparent_size() < F64(min_size.units) / 1e6)
+        and not now.seen_from(from, to).apparent_size() < F64(least.units) / 1e6)
 
   eye = system.position(cue.from_id) else panic("a foreign key keeps a viewpoint in its system")
   target = system.position(cue.target_id) else panic("a foreign key keeps a target in its system")
+  min_size = cue.min_size_degrees else show_min_size
   sighting = Scene.of(whole_sky, cue.at).look(eye, target, min_size)
   CueReport {
     at: cue.at,

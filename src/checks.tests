@@ -1,6 +1,9 @@
 import keys
-import server/scenarios
-import ./fixtures { add_system, admin, body_json, cue_json, orbit_json, show_json, with_server }
+import server/scenarios { Reply }
+import ./fixtures {
+  add_readme_system, add_system, admin, body_json, cue_json, earth_id, epoch, moon_id, orbit_json,
+  probe_id, show_json, sun_id, with_server, zoomed,
+}
 
 with scenarios, Keys, keys.KeyChecks = fixtures.server_keys()
 
@@ -56,5 +59,31 @@ test "a show with no cues passes" {
     id = add_system().add_show([])
     expect admin().get("/shows/{id}/check").json_at("passes") == "true"
     expect admin().get("/shows/{id + 1}/check").status() == 404
+  })
+}
+
+fn cue_at(time: Str, from: Int, target: Int) -> Text {
+  cue_json("00:00:00", from, target).replace(epoch, time)
+}
+
+fn passes(report: Reply) -> List<Bool> {
+  List.filled_by(report.int_at("cues.size"), i => report.json_at("cues.{i}.passes") == "true")
+}
+
+test "a cue's own least size replaces the show's, and never uncovers a hidden target" {
+  with_server(() => {
+    probe = cue_at("2030-01-05T00:00:00Z", moon_id, probe_id)
+    eclipse = cue_at(epoch, earth_id, sun_id)
+    cues = [zoomed(probe, "0.0001"), probe, zoomed(eclipse, "0"), zoomed(probe, "0.001")]
+    show = "/shows/{add_readme_system().add_show(cues)}"
+
+    report = admin().get("{show}/check")
+    expect passes(report) == [true, false, false, false]
+    expect [0, 1, 2, 3].map(i => report.json_at("cues.{i}.target.is_too_small"))
+      == ["false", "true", "false", "true"]
+    expect report.text_at("cues.2.target.hidden_by.name") == "Moon"
+
+    _ = admin().put(show, zoomed(show_json("Tour", cues), "0.0001"))
+    expect passes(admin().get("{show}/check")) == [true, true, false, false]
   })
 }

@@ -101,5 +101,12 @@ pub Migrations is db.Schema {
           check (at >= '0001-01-01 00:00Z BC' and at < '10000-01-01 00:00Z') not valid
         """,
     ).ignorable(),
+    db.step(
+      "add_cue_zoom",
+      """
+        alter table cue add column min_size_degrees numeric(9, 6)
+          check (min_size_degrees between 0 and 360)
+        """,
+    ),
   ]
 }

@@ -81,6 +81,13 @@ pub fn cue_json(time_of_day: Str, from: Int, target: Int) -> Text {
   json.object().text("at", at(time_of_day)).int("from_id", from).int("target_id", target).finish()
 }
 
+// Adds a field to a cue or a show.
+pub fn with_field(object: Str, name: Str, value: Str) -> Text {
+  "\{\"{name}\":{value},{object[1..]}"
+}
+
+pub fn zoomed(object: Str, degrees: Str) -> Text { with_field(object, "min_size_degrees", degrees) }
+
 pub fn show_json(title: Str, cues: [Text]) -> Text {
   "\{\"title\":\"{title}\",\"cues\":[{cues.join(",")}]}"
 }

@@ -27,9 +27,19 @@ const max_cues = 1000
 const max_shows = 1000  // For each author in each system.
 
 // At this moment, the audience looks from one body at another.
-pub data Cue is Json, Row { at: Moment, from_id: Id<Bodies>, target_id: Id<Bodies> }
+pub data Cue is Json, Row {
+  at: Moment,
+  from_id: Id<Bodies>,
+  target_id: Id<Bodies>,
+  min_size_degrees: MinSize? = none,  // Without one, it follows its show's.
+}
 
-data NewCue is Json { at: Time, from_id: Id<Bodies>, target_id: Id<Bodies> }
+data NewCue is Json {
+  at: Time,
+  from_id: Id<Bodies>,
+  target_id: Id<Bodies>,
+  min_size_degrees: MinSize? = none,
+}
 
 type Cues = List<NewCue> where it.size <= max_cues
 
@@ -142,7 +152,8 @@ fn insert_cues(
 ) {
   var rows = List<CueRow>()
   for number, new in cues {
-    cue = Cue { at: new.at, from_id: new.from_id, target_id: new.target_id }
+    NewCue { at, from_id, target_id, min_size_degrees } = new
+    cue = Cue { at, from_id, target_id, min_size_degrees }
     rows.push(CueRow { show_id, system_id, number, cue })
   }
 

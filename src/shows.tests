@@ -2,7 +2,7 @@ import keys
 import tasks
 import server/scenarios
 import ./fixtures {
-  add_account, add_system, admin, body_json, cue_json, orbit_json, show_json, with_server,
+  add_account, add_system, admin, body_json, cue_json, orbit_json, show_json, with_server, zoomed,
 }
 
 with scenarios, Keys, keys.KeyChecks = fixtures.server_keys()
@@ -72,5 +72,23 @@ test "when a body is deleted just as a cue names it, one of them is refused" {
     }))
 
     expect statuses == [201, 409] or statuses == [400, 204]
+  })
+}
+
+test "a cue's own least size is from 0 to 360, and is only given back if it has one" {
+  with_server(() => {
+    sol = add_system()
+    mars = sol.add(body_json("Mars", "planet", 5, orbit_json(sol.sun)))
+    cue = cue_json("00:00:00", sol.sun, mars)
+    show = "/shows/{sol.add_show([zoomed(cue, "0"), cue, zoomed(cue, "360")])}"
+
+    saved = admin().get(show)
+    expect saved.json_at("cues.0.min_size_degrees") == "0.000000"
+    expect not saved.json_at("cues.1").contains("min_size_degrees")
+    expect saved.json_at("cues.2.min_size_degrees") == "360.000000"
+    for degrees in ["-0.000001", "360.000001"] {
+      refused = admin().put(show, show_json("Tour", [cue, zoomed(cue, degrees)]))
+      expect refused.status() == 400 and refused.text_at("field") == "cues[1].min_size_degrees"
+    }
   })
 }
