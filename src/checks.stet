@@ -10,13 +10,22 @@ import ./scene { MinSize, Scene }
 import ./shows { Cue, Show }
 import ./sight
 import ./sky { Sky }
+import ./stretches { Gaze, Span }
+import ./timelines { StretchReport }
 import ./views { Appearance, Named }
 
 pub fn add_routes(edit router: http.Router<Bearer>) {
   router.read("GET /shows/:id/check", check_show)
 }
 
-data CueReport { at: Moment, from: Named, passes: Bool, target: Appearance }
+data CueReport {
+  at: Moment,
+  from: Named,
+  passes: Bool,
+  target: Appearance,
+  stretches: List<StretchReport>,
+}
+
 data Report is Json { show_id: Id<Shows>, passes: Bool, cues: List<CueReport> }
 
 fn check_show(reader: Presenter, request: http.Request, id: Id<Shows>) -> Report {
@@ -47,10 +56,13 @@ fn report_on(show: Show, system: Catalog) -> Report {
     identical(result.cues[i], check_cue(system, system.sky(), cue, show.min_size_degrees))
   }
 
-  // The brief's rule: a cue fails if a nearer body completely covers its target. So does its show.
+  // The brief's rule: a cue fails if a nearer body completely covers its target, at any second of
+  // its hold and whatever its zoom. So does its show.
   claim every i, cue in show.cues {
-    if is_covered(cue, system, Scene.of(system.sky(), cue.at)) {
-      not result.cues[i].passes and not result.passes
+    every second in 0..=cue.hold_seconds {
+      if is_covered(cue, system, Scene.of(system.sky(), cue.at + Duration.from_seconds(second))) {
+        not result.cues[i].passes and not result.passes
+      }
     }
   }
 
@@ -82,21 +94,25 @@ fn check_cue(system: Catalog, whole_sky: Sky, cue: Cue, show_min_size: MinSize) 
     and result.from.is_of(system, from)
     and result.target.is_of(system, to, now.look(from, to, least))
 
-  // It passes just when nothing is in the way, and the target is large enough.
+  // It passes just when nothing is in the way and the target is large enough, at every second.
   claim system.position(cue.from_id) is some(from)
     and system.position(cue.target_id) is some(to)
-    and result.passes
-      == (now.is_clear(from, to)
-        and not now.seen_from(from, to).apparent_size() < F64(least.units) / 1e6)
+    and result.passes == every second in 0..=cue.hold_seconds {
+      then = Scene.of(whole_sky, cue.at + Duration.from_seconds(second))
+      then.is_clear(from, to)
+        and not then.seen_from(from, to).apparent_size() < F64(least.units) / 1e6
+    }
 
   eye = system.position(cue.from_id) else panic("a foreign key keeps a viewpoint in its system")
   target = system.position(cue.target_id) else panic("a foreign key keeps a target in its system")
-  min_size = cue.min_size_degrees else show_min_size
-  sighting = Scene.of(whole_sky, cue.at).look(eye, target, min_size)
+  gaze = Gaze { eye, target, min_size: cue.min_size_degrees else show_min_size }
+  span = Span { start: cue.at, step: 1, last: cue.hold_seconds }
+  watch = gaze.follow(whole_sky, span, limit: span.last + 1)
   CueReport {
     at: cue.at,
     from: views.named(system, eye),
-    passes: sighting.is_visible(),
-    target: views.appearance(system, target, sighting),
+    passes: watch.stretches.all(stretch => stretch.verdict.is_visible()),
+    target: views.appearance(system, target, watch.opening),
+    stretches: watch.stretches.map(stretch => timelines.report_on(system, span, stretch)),
   }
 }

@@ -1,8 +1,8 @@
 import keys
 import server/scenarios { Reply }
 import ./fixtures {
-  add_readme_system, add_system, admin, body_json, cue_json, earth_id, epoch, moon_id, orbit_json,
-  probe_id, show_json, sun_id, with_server, zoomed,
+  add_blinker, add_readme_system, held, near_eclipse, stretches_at, add_system, admin, body_json,
+  cue_json, earth_id, epoch, moon_id, orbit_json, probe_id, show_json, sun_id, with_server, zoomed,
 }
 
 with scenarios, Keys, keys.KeyChecks = fixtures.server_keys()
@@ -85,5 +85,47 @@ test "a cue's own least size replaces the show's, and never uncovers a hidden ta
 
     _ = admin().put(show, zoomed(show_json("Tour", cues), "0.0001"))
     expect passes(admin().get("{show}/check")) == [true, true, false, false]
+  })
+}
+
+test "a held cue fails if its target is hidden at any second, even between two clear ends" {
+  with_server(() => {
+    cue = cue_at(near_eclipse("23:50:00"), earth_id, sun_id)
+    cues = [held(cue, "547"), held(cue, "548"), held(cue, "1200"), cue]
+    report = admin().get("/shows/{add_readme_system().add_show(cues)}/check")
+
+    expect passes(report) == [true, false, false, true] and report.json_at("passes") == "false"
+    expect stretches_at(report, "cues.0.stretches") == ["23:50:00 to 23:59:07"]
+    expect stretches_at(report, "cues.1.stretches")
+      == ["23:50:00 to 23:59:07", "23:59:08 to 23:59:08 behind Moon"]
+    expect stretches_at(report, "cues.2.stretches")
+      == ["23:50:00 to 23:59:07", "23:59:08 to 00:00:52 behind Moon", "00:00:53 to 00:10:00"]
+    expect stretches_at(report, "cues.3.stretches") == ["23:50:00 to 23:50:00"]
+
+    // Each target is as it is at the start.
+    expect report.json_at("cues.3.target.hidden_by") == "null"
+    for i in 0..3 {
+      expect report.json_at("cues.{i}.target") == report.json_at("cues.3.target")
+    }
+  })
+}
+
+test "a zoom lasts throughout a hold, and a transfer counts from its very moment" {
+  with_server(() => {
+    cue = zoomed(held(cue_at("2030-01-03T23:59:58Z", moon_id, probe_id), "4"), "0.0001")
+    report = admin().get("/shows/{add_readme_system().add_show([cue])}/check")
+    expect passes(report) == [false]
+    expect stretches_at(report, "cues.0.stretches")
+      == ["23:59:58 to 23:59:59 too small", "00:00:00 to 00:00:02"]
+  })
+}
+
+test "a cue's stretches are never cut short" {
+  with_server(() => {
+    add_blinker()
+    _ = admin().post("/systems/1/shows", show_json("Tour", [held(cue_at(epoch, 2, 3), "7200")]))
+    report = admin().get("/shows/1/check")
+    expect report.int_at("cues.0.stretches.size") == 7201
+    expect report.text_at("cues.0.stretches.7200.first") == "2030-01-01T02:00:00.000Z"
   })
 }

@@ -108,5 +108,15 @@ pub Migrations is db.Schema {
           check (min_size_degrees between 0 and 360)
         """,
     ),
+    // A cue with no hold may be one that was saved outside the years 0 to 9999.
+    db.step(
+      "add_cue_hold",
+      """
+        alter table cue add column hold_seconds integer not null default 0
+          check (hold_seconds between 0 and 7200);
+        alter table cue add constraint hold_in_years
+          check (hold_seconds = 0 or at + hold_seconds * interval '1 second' < '10000-01-01 00:00Z')
+        """,
+    ),
   ]
 }

@@ -76,6 +76,18 @@ test "the database refuses a time outside the years 0 to 9999" {
   })
 }
 
+test "the database refuses a hold or a zoom that's out of range" {
+  with_server(() => {
+    add_rows()
+    expect refusal("update cue set hold_seconds = -1") == check_violation
+    expect refusal("update cue set hold_seconds = 7201") == check_violation
+    expect refusal("update cue set at = '9999-12-31 23:59:58Z', hold_seconds = 2")
+      == check_violation
+    expect refusal("update cue set min_size_degrees = -0.000001") == check_violation
+    expect refusal("update cue set min_size_degrees = 360.000001") == check_violation
+  })
+}
+
 // The migrations of the first release.
 const first_steps = 7
 
@@ -94,6 +106,26 @@ test "times that an earlier build saved outside the years 0 to 9999 can be read 
     expect admin().put("/shows/1", show_json("Tour", [cue_json("00:00:00", 2, 1)])).status() == 200
     expect admin().put("/systems/1", `{"name":"Sol","epoch":"2030-01-01T00:00:00Z"}`).status()
       == 200
+  })
+}
+
+test "a show that was saved before there were holds and zooms has none, and keeps its verdicts" {
+  saved: Sql = """
+    insert into system (name, epoch) values ('Sol', '2030-01-01 00:00Z');
+    insert into body (system_id, name, kind, radius_km)
+      values (1, 'Sun', 'central', 100), (1, 'Ship', 'spacecraft', 1);
+    insert into orbit values (1, 2, null, 1, 1000, 60, 0, false);
+    insert into show (system_id, author_id, title, min_size_degrees) values (1, 1, 'Tour', 1);
+    insert into cue values
+      (1, 1, 0, '2030-01-01 00:00Z', 1, 2), (1, 1, 1, '19000-01-01 00:00Z', 2, 1)
+    """
+  test_db.run(main.main, Migrations.steps[..first_steps], inserts: [saved], () => {
+    expect admin().get("/shows/1").json_at("cues.0")
+      == `{"at":"2030-01-01T00:00:00.000Z","from_id":1,"target_id":2,"hold_seconds":0}`
+
+    report = admin().get("/shows/1/check")
+    expect [0, 1].map(i => report.json_at("cues.{i}.passes")) == ["false", "true"]
+    expect report.text_at("cues.1.stretches.0.last") == "+019000-01-01T00:00:00.000Z"
   })
 }
 

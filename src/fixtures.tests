@@ -82,10 +82,9 @@ pub fn cue_json(time_of_day: Str, from: Int, target: Int) -> Text {
 }
 
 // Adds a field to a cue or a show.
-pub fn with_field(object: Str, name: Str, value: Str) -> Text {
-  "\{\"{name}\":{value},{object[1..]}"
-}
+fn with_field(object: Str, name: Str, value: Str) -> Text { "\{\"{name}\":{value},{object[1..]}" }
 
+pub fn held(cue: Str, seconds: Str) -> Text { with_field(cue, "hold_seconds", seconds) }
 pub fn zoomed(object: Str, degrees: Str) -> Text { with_field(object, "min_size_degrees", degrees) }
 
 pub fn show_json(title: Str, cues: [Text]) -> Text {
@@ -94,6 +93,15 @@ pub fn show_json(title: Str, cues: [Text]) -> Text {
 
 pub fn TestSystem.add_show(self, cues: [Text]) -> Int {
   admin().post("{@path()}/shows", show_json("Tour", cues)).int_at("id")
+}
+
+// As system 1. From body 2, body 3 is behind the sun at every odd second.
+pub fn add_blinker() {
+  _ = admin().post("/systems", system_json("Blinker").replace(":100}", ":10}"))
+  for (name, km, period) in [("A", 100, 1_000_000_000_000), ("B", 50, 2)] {
+    orbit = "\{\"parent_id\":1,\"radius_km\":{km},\"period_seconds\":{period}}"
+    expect admin().post("/systems/1/bodies", body_json(name, "planet", 1, orbit)).status() == 201
+  }
 }
 
 // ## The README's system

@@ -48,7 +48,8 @@ fn set_up_team(name: Str) -> Customer {
   minute = "start={fixtures.epoch}&end={fixtures.at("00:01:00")}"
   _ = curator.get("{sol.path()}/timeline?from={mars}&target={sol.sun}&{minute}")
 
-  tour = show_json(name, [cue_json("00:00:00", sol.sun, mars)])
+  cue = cue_json("00:00:00", sol.sun, mars)
+  tour = show_json(name, [cue, fixtures.zoomed(fixtures.held(cue, "5"), "1")])
   show = author.post("{sol.path()}/shows", tour).int_at("id")
   _ = author.put("/shows/{show}", tour)
 

@@ -24,20 +24,28 @@ pub fn add_routes(edit router: http.Router<Bearer>) {
 }
 
 const max_cues = 1000
-const max_shows = 1000  // For each author in each system.
+const max_shows = 1000         // For each author in each system.
+const max_held_seconds = 7200  // For all of a show's cues together.
 
-// At this moment, the audience looks from one body at another.
+type Hold = Int where 0 <= it <= max_held_seconds
+
+// From this moment to the end of its hold, the audience looks from one body at another.
 pub data Cue is Json, Row {
   at: Moment,
   from_id: Id<Bodies>,
   target_id: Id<Bodies>,
+  hold_seconds: Hold = 0,
   min_size_degrees: MinSize? = none,  // Without one, it follows its show's.
 }
+
+// One that's too long is refused with the show's total, on `cues`.
+type NewHold = Int where it >= 0, "can't be negative"
 
 data NewCue is Json {
   at: Time,
   from_id: Id<Bodies>,
   target_id: Id<Bodies>,
+  hold_seconds: NewHold = 0,
   min_size_degrees: MinSize? = none,
 }
 
@@ -140,6 +148,14 @@ fn validate(cues: [NewCue], system: Catalog) {
     if target == eye {
       fail entry.invalid("cues[{i}].target_id", "is also the viewpoint")
     }
+
+    if Time.of(cue.at + Duration.from_seconds(cue.hold_seconds)) is none {
+      fail entry.invalid("cues[{i}].hold_seconds", "ends after the year 9999")
+    }
+  }
+
+  if cues.sum(cue => cue.hold_seconds) > max_held_seconds {
+    fail entry.invalid("cues", "may be held for {max_held_seconds} seconds in all")
   }
 }
 
@@ -152,8 +168,8 @@ fn insert_cues(
 ) {
   var rows = List<CueRow>()
   for number, new in cues {
-    NewCue { at, from_id, target_id, min_size_degrees } = new
-    cue = Cue { at, from_id, target_id, min_size_degrees }
+    NewCue { at, from_id, target_id, hold_seconds, min_size_degrees } = new
+    cue = Cue { at, from_id, target_id, hold_seconds, min_size_degrees }
     rows.push(CueRow { show_id, system_id, number, cue })
   }
 

@@ -2,7 +2,8 @@ import keys
 import tasks
 import server/scenarios
 import ./fixtures {
-  add_account, add_system, admin, body_json, cue_json, orbit_json, show_json, with_server, zoomed,
+  add_account, add_system, admin, body_json, cue_json, epoch, held, orbit_json, show_json,
+  with_server, zoomed,
 }
 
 with scenarios, Keys, keys.KeyChecks = fixtures.server_keys()
@@ -90,5 +91,40 @@ test "a cue's own least size is from 0 to 360, and is only given back if it has 
       refused = admin().put(show, show_json("Tour", [cue, zoomed(cue, degrees)]))
       expect refused.status() == 400 and refused.text_at("field") == "cues[1].min_size_degrees"
     }
+  })
+}
+
+test "a show's holds may add up to 7,200 seconds, and one that's refused changes nothing" {
+  with_server(() => {
+    sol = add_system()
+    mars = sol.add(body_json("Mars", "planet", 5, orbit_json(sol.sun)))
+    cue = cue_json("00:00:00", sol.sun, mars)
+    show = "/shows/{sol.add_show([held(cue, "3600"), held(cue, "3600"), cue])}"
+    saved = admin().get(show)
+    expect [0, 1, 2].map(i => saved.int_at("cues.{i}.hold_seconds")) == [3600, 3600, 0]
+
+    late = cue.replace(epoch, "9999-12-31T23:59:58Z")
+    longest = held(cue, "{Int.max_value()}")
+    refusals: List<(List<Text>, Text)> = [
+      ([held(cue, "3600"), held(cue, "3601")], "cues"),
+      ([held(cue, "7201")], "cues"),
+      ([held(cue, "-1")], "cues[0].hold_seconds"),
+      ([held(cue, "1.5")], "cues[0].hold_seconds"),
+      ([held(late, "2")], "cues[0].hold_seconds"),
+      ([cue, longest, longest], "cues[1].hold_seconds"),
+    ]
+    for (cues, field) in refusals {
+      body = show_json("Longer", cues)
+      for refused in [admin().put(show, body), admin().post("{sol.path()}/shows", body)] {
+        expect refused.status() == 400 and refused.text_at("field") == field
+      }
+    }
+
+    expect admin().get(show).body == saved.body
+
+    last = held(late.replace("58Z", "58.999999Z"), "1")
+    expect admin().put(show, show_json("Last", [held(late, "1"), last])).status() == 200
+    expect admin().get("{show}/check").text_at("cues.1.stretches.0.last")
+      == "9999-12-31T23:59:59.999999Z"
   })
 }

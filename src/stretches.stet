@@ -24,6 +24,8 @@ fn Verdict.of(sighting: Sighting) -> Verdict {
   Verdict { hidden_by: sighting.hidden_by, is_too_small: sighting.is_too_small }
 }
 
+pub fn Verdict.is_visible(self) -> Bool { @hidden_by is none and not @is_too_small }
+
 // A longest run of a span's moments that have the same verdict, by their numbers.
 pub data Stretch { first: Size, last: Size, verdict: Verdict }
 
@@ -34,12 +36,16 @@ pub fn Gaze.look(self, sky: Sky, at: Moment) -> Sighting {
   Scene.of(sky, at).look(@eye, @target, @min_size)
 }
 
-// Returns the span's stretches in order, or just the first `limit` if there are more.
-pub fn Gaze.follow(self, sky: Sky, span: Span, limit: Size) -> List<Stretch> {
+// How the target looks at a span's start, and the span's stretches in order.
+pub data Watch { opening: Sighting, stretches: List<Stretch> }
+
+// If there are more than `limit` stretches, it stops at the end of that many.
+pub fn Gaze.follow(self, sky: Sky, span: Span, limit: Size) -> Watch {
   require limit > 0
 
+  opening = @look(sky, span.start)
   var stretches = List<Stretch>()
-  var current = Stretch { first: 0, last: 0, verdict: Verdict.of(@look(sky, span.start)) }
+  var current = Stretch { first: 0, last: 0, verdict: Verdict.of(opening) }
   for number in 1..span.last + 1 {
     verdict = Verdict.of(@look(sky, span.moment(number)))
     if verdict == current.verdict {
@@ -52,5 +58,5 @@ pub fn Gaze.follow(self, sky: Sky, span: Span, limit: Size) -> List<Stretch> {
   }
 
   stretches.push(current)
-  stretches
+  Watch { opening, stretches }
 }

@@ -37,9 +37,9 @@ test "a span has each step that isn't past its end" {
 
 test "a stretch ends when the target is hidden or uncovered, or becomes too small or large enough" {
   gaze = Gaze { eye: 1, target: 2, min_size: 0 }
-  expect gaze.follow(quarters(), seconds(5), 9)
+  expect gaze.follow(quarters(), seconds(5), 9).stretches
     == [stretch(0, 1), stretch(2, 2, hidden_by: 0), stretch(3, 5)]
-  expect Gaze { ..gaze, min_size: 2 }.follow(quarters(), seconds(2), 9)
+  expect Gaze { ..gaze, min_size: 2 }.follow(quarters(), seconds(2), 9).stretches
     == [stretch(0, 0), stretch(1, 1, none, true), stretch(2, 2, 0, true)]
 }
 
@@ -50,14 +50,14 @@ test "a change of hider begins a new stretch" {
     planet(10, 100, 2),
     planet(10, 100, 2, angle: 180),
   ])
-  expect Gaze { eye: 0, target: 1, min_size: 0 }.follow(sky, seconds(1), 9)
+  expect Gaze { eye: 0, target: 1, min_size: 0 }.follow(sky, seconds(1), 9).stretches
     == [stretch(0, 0, hidden_by: 2), stretch(1, 1, hidden_by: 3)]
 }
 
 test "a limit leaves out later stretches, and never cuts one short" {
   gaze = Gaze { eye: 1, target: 2, min_size: 0 }
-  all = gaze.follow(quarters(), seconds(13), 99)
+  all = gaze.follow(quarters(), seconds(13), 99).stretches
   expect all.size == 7
   limit = each(1..9)
-  expect gaze.follow(quarters(), seconds(13), limit) == all.first_items(limit)
+  expect gaze.follow(quarters(), seconds(13), limit).stretches == all.first_items(limit)
 }

@@ -73,7 +73,7 @@ fn TimelineQuery.span(self, system: Catalog) -> Span {
 }
 
 fn timeline_of(system: Catalog, gaze: Gaze, span: Span) -> Timeline {
-  found = gaze.follow(system.sky(), span, max_stretches)
+  found = gaze.follow(system.sky(), span, max_stretches).stretches
   reached = found[found.size - 1].last
   Timeline {
     from: views.named(system, gaze.eye),

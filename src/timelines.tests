@@ -1,8 +1,8 @@
 import keys
 import server/scenarios { Reply, anonymous }
 import ./fixtures {
-  add_account, add_readme_system, add_system, admin, at, body_json, earth_id, epoch, moon_id,
-  near_eclipse, probe_id, stretches_at, sun_id, system_json, with_server,
+  add_account, add_blinker, add_readme_system, add_system, admin, at, earth_id, epoch, moon_id,
+  near_eclipse, probe_id, stretches_at, sun_id, with_server,
 }
 
 with scenarios, Keys, keys.KeyChecks = fixtures.server_keys()
@@ -59,15 +59,6 @@ test "a timeline goes by its least size, and by a transfer from its very moment"
     expect stretches_at(zoomed, "stretches")
       == ["23:59:58 to 23:59:59 too small", "00:00:00 to 00:00:02"]
   })
-}
-
-// From body 2, body 3 is behind the sun at every odd second.
-fn add_blinker() {
-  _ = admin().post("/systems", system_json("Blinker").replace(":100}", ":10}"))
-  for (name, km, period) in [("A", 100, 1_000_000_000_000), ("B", 50, 2)] {
-    orbit = "\{\"parent_id\":1,\"radius_km\":{km},\"period_seconds\":{period}}"
-    expect admin().post("/systems/1/bodies", body_json(name, "planet", 1, orbit)).status() == 201
-  }
 }
 
 test "a timeline stops after 1,000 stretches, and goes on from its next" {
