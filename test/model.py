@@ -3,6 +3,7 @@
 import cmath
 import collections
 import datetime
+import itertools
 import math
 import random
 
@@ -19,8 +20,12 @@ def stamp(second):
     return (EPOCH + datetime.timedelta(seconds=second)).isoformat().replace("+00:00", "Z")
 
 
+def second_at(time):
+    return (datetime.datetime.fromisoformat(time[:-1] + "+00:00") - EPOCH).total_seconds()
+
+
 def second_of(transfer):
-    return (datetime.datetime.fromisoformat(transfer["at"][:-1] + "+00:00") - EPOCH).total_seconds()
+    return second_at(transfer["at"])
 
 
 def current_orbit(body, second):
@@ -85,7 +90,7 @@ def check_blame(named, hiders, toward):
     tally["several hiders"] += len(hiders) > 1
 
 
-def compare(bodies, eye, second, seen):
+def compare(bodies, eye, second, seen, min_size=MIN_SIZE):
     """Returns what the model makes of the target."""
     target = seen["body"]["id"]
     globes = {
@@ -100,11 +105,63 @@ def compare(bodies, eye, second, seen):
     # The program rounds each link of a chain to the meter.
     assert abs(cmath.rect(seen["distance_km"], math.radians(seen["direction_degrees"])) - offset) < 0.01
     assert math.isclose(seen["size_degrees"], size, rel_tol=1e-5), (seen, size)
-    assert seen["is_too_small"] == (size < MIN_SIZE), (seen, size)
+    assert seen["is_too_small"] == (size < min_size), (seen, size)
     assert seen["hidden_by"]["id"] in hiders if seen["hidden_by"] else not hiders, (seen, hiders)
     if hiders:
         check_blame(seen["hidden_by"]["id"], hiders, offset)
-    return "hidden" if hiders else "too small" if size < MIN_SIZE else "visible"
+    return "hidden" if hiders else "too small" if size < min_size else "visible"
+
+
+def check_stretches(stretches, path, bodies, eye, target, seconds, min_size):
+    """They're the runs of what a view says at each moment, and the model checks each view."""
+
+    def verdict(second):
+        view = ok("GET", f"{path}/view?from={eye}&at={stamp(second)}&min_size_degrees={min_size}")
+        [seen] = [seen for seen in view["bodies"] if seen["body"]["id"] == target]
+        compare(bodies, eye, second, seen, min_size)
+        return seen["hidden_by"], seen["is_too_small"]
+
+    runs = [(key, list(run)) for key, run in itertools.groupby(seconds, verdict)]
+    assert [
+        (second_at(each["first"]), second_at(each["last"]), each["hidden_by"], each["is_too_small"])
+        for each in stretches
+    ] == [(run[0], run[-1], *key) for key, run in runs], (stretches, runs)
+    tally["change of hider"] += sum(
+        bool(one["hidden_by"] and other["hidden_by"] and one["hidden_by"] != other["hidden_by"])
+        for one, other in itertools.pairwise(stretches)
+    )
+
+
+def try_timeline(path, bodies):
+    eye, target = random.sample(list(bodies), 2)
+    start, length, step = random.randint(-20, 0) / 2, random.randint(0, 40) / 2, random.randint(1, 3)
+    timeline = ok("GET", f"{path}/timeline?from={eye}&target={target}&min_size_degrees={MIN_SIZE}"
+                  f"&start={stamp(start)}&end={stamp(start + length)}&step_seconds={step}")
+    assert (timeline["from"]["id"], timeline["target"]["id"]) == (eye, target)
+    assert "next" not in timeline
+    seconds = [start + gone for gone in range(0, 21, step) if gone <= length]
+    check_stretches(timeline["stretches"], path, bodies, eye, target, seconds, MIN_SIZE)
+
+
+def try_held_cue(path, bodies):
+    """The show has the held cue, and then one without a hold for each of its seconds."""
+    eye, target = random.sample(list(bodies), 2)
+    at, hold = random.randint(-12, 6) / 2, random.randint(0, 6)
+    seconds = [at + gone for gone in range(hold + 1)]
+    cue = {"from_id": eye, "target_id": target}
+    if random.random() < 0.5:
+        cue["min_size_degrees"] = random.randint(0, 4 * MIN_SIZE)
+    cues = [{**cue, "at": stamp(at), "hold_seconds": hold}]
+    cues += [{**cue, "at": stamp(second)} for second in seconds]
+    show = ok("POST", f"{path}/shows", {"title": "Held", "min_size_degrees": MIN_SIZE, "cues": cues})
+
+    held, *instants = ok("GET", f"/shows/{show['id']}/check")["cues"]
+    assert held["passes"] == all(instant["passes"] for instant in instants)
+    assert held["target"] == instants[0]["target"]
+    min_size = cue.get("min_size_degrees", MIN_SIZE)
+    check_stretches(held["stretches"], path, bodies, eye, target, seconds, min_size)
+    tally["hold passes"] += held["passes"]
+    tally["hold fails later"] += instants[0]["passes"] and not held["passes"]
 
 
 def random_craft(name, parents):
@@ -167,6 +224,10 @@ def try_system(name):
         assert checked["passes"] == (verdict == "visible")
         tally[verdict] += 1
 
+    for _ in range(5):
+        try_timeline(path, bodies)
+        try_held_cue(path, bodies)
+
 
 random.seed(1)
 with running():
@@ -174,4 +235,4 @@ with running():
         try_system(f"System {number}")
 
 print(dict(tally))
-assert len(tally) == 6 and min(tally.values()) >= 20, "some outcome was hardly tried"
+assert len(tally) == 9 and min(tally.values()) >= 20, "some outcome was hardly tried"
