@@ -138,6 +138,8 @@ pub fn load(reader: Presenter, edit tx: Tx, system_id: Id<Systems>) -> Catalog {
     select * from {access.bodies(reader)} where system_id = {system_id}
     order by kind <> 'central', id
     """)
+
+  // A `Course` needs its transfers in order of time.
   orbit_rows = tx.all<OrbitRow>("""
     select * from {access.orbits(reader)} where system_id = {system_id} order by starts_at
     """)

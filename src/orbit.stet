@@ -54,6 +54,7 @@ fn nearest(meters: F64) -> Int {
 
 // A body follows `first` from the beginning of time, and each transfer from that one's `since`.
 pub data Course { first: Orbit, transfers: List<Orbit> = [] }
+  where every i in 1..transfers.size { transfers[i - 1].since <= transfers[i].since }
 
 pub fn Course.orbit_at(self, at: Moment) -> Orbit {
   // It's the latest transfer that has begun, or the first orbit if none has.
@@ -67,7 +68,9 @@ pub fn Course.orbit_at(self, at: Moment) -> Orbit {
     if transfer.since <= at { transfer.since <= result.since }
   }
 
-  @transfers.filter(transfer => transfer.since <= at).max_by(transfer => transfer.since) else @first
+  // A timeline asks this millions of times, of a craft that may have thousands of transfers.
+  begun = @transfers.partition_point(transfer => transfer.since <= at)
+  if begun == 0 { @first } else { @transfers[begun - 1] }
 }
 
 pub proof fn same_until_next_transfer(course: Course, from: Moment, until: Moment) {

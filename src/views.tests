@@ -51,6 +51,21 @@ test "a spacecraft's chain and place change at its transfer" {
   })
 }
 
+test "each transfer begins at its very moment, whatever order they're listed in" {
+  with_server(() => {
+    sol = add_system()
+    transfers =
+      [3, 1, 4, 2].map(hour => transfer_json("0{hour}:00:00", orbit_json(sol.sun, km: 200 + hour)))
+    _ = sol.add(body_json("Ship", "spacecraft", 1, orbit_json(sol.sun, km: 200), transfers))
+    for hour in 0..=4 {
+      for time in ["0{hour}:00:00", "0{hour}:59:59.999999"] {
+        expect view(sol, sol.sun, time).json_at("bodies.0.distance_km").to_float() is some(km)
+          and km.is_near(F64(200 + hour), 0.002)
+      }
+    }
+  })
+}
+
 test "a clockwise orbit is at the same place as its twin, and then opposite it" {
   with_server(() => {
     sol = add_system()
