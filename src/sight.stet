@@ -1,6 +1,7 @@
 // How a body looks to an eye at the origin, and whether one body hides another. Hiding is decided
 // in whole numbers, with no angles, so a graze isn't settled by how a sine was rounded.
 import big { Integer }
+import ./crowd { Crowd }
 import ./orbit { Point }
 
 part proofs/sight
@@ -91,11 +92,14 @@ pub fn foremost(globes: [Globe]) -> Globe? {
     }
   }
 
-  // With the largest first, the search for what buries a globe ends at an unburied one. So among n
-  // globes it makes at most about n * n / 4 tries in all.
-  largest_first = globes.sorted_by(globe => -globe.radius)
   nearest_first = globes.sorted_by(globe => globe.edge_squared())
-  nearest_first.first_where(globe => not largest_first.any(outer => outer.encloses(globe)))
+  crowd = Crowd.of(nearest_first, origin: (try nearest_first.first()).center)
+
+  // The guess only saves time. If it's wrong, or there's none, every globe is tried exactly.
+  nearest_first.first_where(globe => {
+    is_guessed = crowd.guess_outer(globe) is some(outer) and nearest_first[outer].encloses(globe)
+    not is_guessed and not globes.any(outer => outer.encloses(globe))
+  })
 }
 
 pub spec fn is_unburied(globe: Globe, globes: [Globe]) -> Bool {
