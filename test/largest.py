@@ -5,7 +5,7 @@ import time
 
 from support.service import call, ok, running
 
-BODIES, TRANSFERS, CUES = 1000, 2000, 1000
+BODIES, TRANSFERS, CUES, HELD, PLACINGS = 1000, 2000, 1000, 7200, 10_000_000
 FARTHEST = 10**12
 EPOCH = datetime.datetime(2030, 1, 1)
 
@@ -37,6 +37,15 @@ def craft(number, parent, transfers=0):
     }
 
 
+def circling(parent, km, seconds, degrees=0):
+    return {"parent_id": parent, "radius_km": km, "period_seconds": seconds, "angle_degrees": degrees}
+
+
+def add(path, name, kind, km, orbit, transfers=()):
+    body = {"name": name, "kind": kind, "radius_km": km, "orbit": orbit, "transfers": transfers}
+    return ok("POST", f"{path}/bodies", body)["id"]
+
+
 with running():
     center = {"name": "Sun", "radius_km": 1}
     system = ok("POST", "/systems", {"name": "Line", "epoch": stamp(0), "central_body": center})
@@ -62,9 +71,16 @@ with running():
     back = timed("GET", f"{path}/view?from={ids[-1]}&at={stamp(0)}")["bodies"]
     assert all(seen["hidden_by"]["id"] == ids[-2] for seen in back[:-1])
 
-    cues = [{"at": stamp(second), "from_id": ids[0], "target_id": ids[-1]} for second in range(CUES)]
+    timeline = f"{path}/timeline?from={ids[0]}&target={ids[-1]}&start={stamp(0)}&end="
+    assert call("GET", timeline + stamp(PLACINGS // BODIES))[1]["field"] == "end"
+    [stretch] = timed("GET", timeline + stamp(PLACINGS // BODIES - 1))["stretches"]
+    assert stretch["last"] == "2030-01-01T02:46:39.000Z" and not stretch["hidden_by"]
+
+    cue = {"from_id": ids[0], "target_id": ids[-1], "min_size_degrees": 0.000001}
+    cues = [{**cue, "at": stamp(second), "hold_seconds": (HELD + second) // CUES} for second in range(CUES)]
+    assert sum(cue["hold_seconds"] for cue in cues) == HELD
     show = {"title": "Longest", "min_size_degrees": 0, "cues": cues}
-    assert call("POST", f"{path}/shows", {**show, "cues": cues + cues[:1]})[0] == 400
+    assert call("POST", f"{path}/shows", {**show, "cues": cues + [{**cue, "at": stamp(0)}]})[0] == 400
     show_path = f"/shows/{timed('POST', f'{path}/shows', show)['id']}"
     timed("PUT", show_path, show)
     report = timed("GET", f"{show_path}/check")
@@ -73,6 +89,20 @@ with running():
     timed("DELETE", show_path)
     timed("DELETE", f"{path}/bodies/{ids[-1]}")
     timed("DELETE", path)
+
+    # The README's system has four bodies.
+    center = {"name": "Sun", "radius_km": 696000}
+    system = ok("POST", "/systems", {"name": "Sol", "epoch": stamp(0), "central_body": center})
+    path, sun = f"/systems/{system['id']}", system["bodies"][0]["id"]
+    earth = add(path, "Earth", "planet", 6371, circling(sun, 149600000, 31558150))
+    moon = add(path, "Moon", "moon", 1737, circling(earth, 363300, 2360592, 180))
+    arrival = {"at": "2030-01-04T00:00:00Z", "orbit": circling(moon, 1837, 7060)}
+    add(path, "Probe", "spacecraft", 0.002, circling(earth, 6771, 5550), [arrival])
+    timeline = f"{path}/timeline?from={earth}&target={sun}&start={stamp(0)}&end="
+    assert timed("GET", timeline + "2030-01-29T22:26:39Z")["stretches"][-1]["last"] == "2030-01-29T22:26:39.000Z"
+    status, refusal = call("GET", timeline + "2030-01-29T22:26:40Z")
+    assert (status, refusal["field"]) == (400, "end") and "2500000 moments" in refusal["error"]
+    timed("GET", timeline + "2030-01-29T22:26:40Z&step_seconds=2")
 
     system = ok("POST", "/systems", {"name": "Empty", "epoch": stamp(0), "central_body": center})
     for _ in range(1000):
