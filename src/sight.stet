@@ -1,6 +1,5 @@
 // How a body looks to an eye at the origin, and whether one body hides another. Hiding is decided
 // in whole numbers, with no angles, so a graze isn't settled by how a sine was rounded.
-import big { Integer }
 import ./crowd { Crowd }
 import ./orbit { Point }
 
@@ -160,9 +159,27 @@ fn dot(a: Point, b: Point) -> i128 { i128(a.x) * b.x + i128(a.y) * b.y }
 fn cross(a: Point, b: Point) -> i128 { i128(a.x) * b.y - i128(a.y) * b.x }
 fn square(n: Int) -> i128 { i128(n) * n }
 
-fn is_product_at_most(a: i128, b: i128, c: i128, d: i128) -> Bool {
+// In square meters.
+type Area = i128 where -(1 << 124) <= it <= 1 << 124
+
+fn is_product_at_most(a: Area, b: Area, c: Area, d: Area) -> Bool {
   claim result == (a * b <= c * d)
 
-  left = Integer.from_i128(a).mul(Integer.from_i128(b))
-  left.compare(Integer.from_i128(c).mul(Integer.from_i128(d))) <= 0
+  product(a, b) <= product(c, d)
 }
+
+const base = 1 << 62
+
+// Returns three digits, the highest first. A `big.Integer` allocates, which took a third of the
+// slowest timeline.
+fn product(a: Area, b: Area) -> (i128, Int, Int) {
+  claim a * b == (result.0 * base + result.1) * base + result.2
+  claim 0 <= result.1 < base and 0 <= result.2 < base
+
+  ((a_high, a_low), (b_high, b_low)) = (digits(a), digits(b))
+  (low_carry, low) = digits(i128(a_low) * b_low)
+  middle = i128(a_high) * b_low + i128(a_low) * b_high + low_carry
+  (i128(a_high) * b_high + (middle >> 62), Int(middle & (base - 1)), low)
+}
+
+fn digits(n: Area) -> (Int, Int) { (Int(n >> 62), Int(n & (base - 1))) }

@@ -1,3 +1,4 @@
+import big { Integer }
 import math { pi }
 import random
 
@@ -113,4 +114,18 @@ test "for globes that don't touch, hiding agrees with tracing rays" {
   }
 
   expect hidden > 1000
+}
+
+test "products compare as big integers do, even when they tie or nearly" (
+  a: Area,
+  b: Area,
+  c: Area,
+  d: Area,
+) {
+  nearly = if a > 0 { a - 1 } else { a + 1 }
+  for (one, other) in [(c, d), (b, a), (b, nearly)] {
+    left = Integer.from_i128(a).mul(Integer.from_i128(b))
+    right = Integer.from_i128(one).mul(Integer.from_i128(other))
+    expect is_product_at_most(a, b, one, other) == (left.compare(right) <= 0)
+  }
 }
