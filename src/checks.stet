@@ -82,6 +82,15 @@ spec fn is_covered(cue: Cue, system: Catalog, now: Scene) -> Bool {
   }
 }
 
+// Nothing is in the way of the cue's target, and it's large enough.
+spec fn can_be_seen(cue: Cue, system: Catalog, now: Scene, min_size: MinSize) -> Bool {
+  eye = system.position(cue.from_id) else return false
+  target = system.position(cue.target_id) else return false
+  now.globes.size == system.bodies.size
+    and now.is_clear(eye, target)
+    and not now.seen_from(eye, target).apparent_size() < F64(min_size.units) / 1e6
+}
+
 fn check_cue(system: Catalog, whole_sky: Sky, cue: Cue, show_min_size: MinSize) -> CueReport {
   proved require whole_sky.bodies.size == system.bodies.size
 
@@ -94,14 +103,28 @@ fn check_cue(system: Catalog, whole_sky: Sky, cue: Cue, show_min_size: MinSize) 
     and result.from.is_of(system, from)
     and result.target.is_of(system, to, now.look(from, to, least))
 
-  // It passes just when nothing is in the way and the target is large enough, at every second.
+  // Its stretches are those of every second of its hold.
+  spec hold = Span { start: cue.at, step: 1, last: cue.hold_seconds }
   claim system.position(cue.from_id) is some(from)
     and system.position(cue.target_id) is some(to)
-    and result.passes == every second in 0..=cue.hold_seconds {
-      then = Scene.of(whole_sky, cue.at + Duration.from_seconds(second))
-      then.is_clear(from, to)
-        and not then.seen_from(from, to).apparent_size() < F64(least.units) / 1e6
+    and {
+      wanted = Gaze { eye: from, target: to, min_size: least }.follow(
+        whole_sky,
+        hold,
+        hold.last + 1,
+      ).stretches
+      stretches.divides(wanted, cue.hold_seconds)
+        and result.stretches.size == wanted.size
+        and every i, stretch in wanted { result.stretches[i].is_of(system, hold, stretch) }
     }
+
+  // It passes just when its target can be seen at all of them.
+  claim result.passes == every second in 0..=cue.hold_seconds {
+    can_be_seen(cue, system, Scene.of(whole_sky, cue.at + Duration.from_seconds(second)), least)
+  }
+
+  // Without a hold, that's just its own moment.
+  claim if cue.hold_seconds == 0 { result.passes == can_be_seen(cue, system, now, least) }
 
   eye = system.position(cue.from_id) else panic("a foreign key keeps a viewpoint in its system")
   target = system.position(cue.target_id) else panic("a foreign key keeps a target in its system")
@@ -115,4 +138,30 @@ fn check_cue(system: Catalog, whole_sky: Sky, cue: Cue, show_min_size: MinSize) 
     target: views.appearance(system, target, watch.opening),
     stretches: watch.stretches.map(stretch => timelines.report_on(system, span, stretch)),
   }
+}
+
+// A held cue passes just when a cue without a hold, and otherwise the same, would pass at every
+// second of it.
+pub proof fn hold_is_its_seconds(system: Catalog, whole_sky: Sky, cue: Cue, min_size: MinSize) {
+  require whole_sky.bodies.size == system.bodies.size
+
+  claim if check_cue(system, whole_sky, cue, min_size) returns held {
+    if held.passes {
+      every second in 0..=cue.hold_seconds {
+        if check_cue(system, whole_sky, instant_of(cue, second), min_size) returns instant {
+          instant.passes
+        }
+      }
+    } else {
+      any second in 0..=cue.hold_seconds {
+        if check_cue(system, whole_sky, instant_of(cue, second), min_size) returns instant {
+          not instant.passes
+        }
+      }
+    }
+  }
+}
+
+spec fn instant_of(cue: Cue, second: Int) -> Cue {
+  Cue { ..cue, at: cue.at + Duration.from_seconds(second), hold_seconds: 0 }
 }

@@ -94,11 +94,19 @@ pub fn foremost(globes: [Globe]) -> Globe? {
   nearest_first = globes.sorted_by(globe => globe.edge_squared())
   crowd = Crowd.of(nearest_first, origin: (try nearest_first.first()).center)
 
-  // The guess only saves time. If it's wrong, or there's none, every globe is tried exactly.
-  nearest_first.first_where(globe => {
-    is_guessed = crowd.guess_outer(globe) is some(outer) and nearest_first[outer].encloses(globe)
-    not is_guessed and not globes.any(outer => outer.encloses(globe))
-  })
+  // There's one to find, since nothing can bury the largest.
+  prove nearest_first.max_by(globe => globe.radius) is some(largest)
+    and is_unburied(largest, nearest_first)
+
+  nearest_first.first_where(globe => not globe.is_buried_among(nearest_first, crowd))
+}
+
+// The crowd's guess only saves time. If it's wrong, or there's none, every globe is tried exactly.
+fn Globe.is_buried_among(self, globes: [Globe], crowd: Crowd) -> Bool {
+  claim result == not is_unburied(self, globes)
+
+  (crowd.guess_outer(self) is some(guess) and globes[guess].encloses(self))
+    or globes.any(outer => outer.encloses(self))
 }
 
 pub spec fn is_unburied(globe: Globe, globes: [Globe]) -> Bool {

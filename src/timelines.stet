@@ -21,7 +21,21 @@ const max_placings = 10_000_000  // Each moment that's judged places all of the 
 pub data StretchReport { first: Moment, last: Moment, hidden_by: Named?, is_too_small: Bool }
 pub StretchReport is Json { writes_null = true }
 
+// It says just what the stretch does.
+pub spec fn StretchReport.is_of(self, system: Catalog, span: Span, stretch: Stretch) -> Bool {
+  @first.micros() == min(span.micros_at(stretch.first), 1 << 59)
+    and @last.micros() == min(span.micros_at(stretch.last), 1 << 59)
+    and @is_too_small == stretch.verdict.is_too_small
+    and if stretch.verdict.hidden_by is some(hider) {
+      @hidden_by is some(blamed) and blamed.is_of(system, hider)
+    } else {
+      @hidden_by is none
+    }
+}
+
 pub fn report_on(system: Catalog, span: Span, stretch: Stretch) -> StretchReport {
+  claim result.is_of(system, span, stretch)
+
   StretchReport {
     first: span.moment(stretch.first),
     last: span.moment(stretch.last),
@@ -73,6 +87,15 @@ fn TimelineQuery.span(self, system: Catalog) -> Span {
 }
 
 fn timeline_of(system: Catalog, gaze: Gaze, span: Span) -> Timeline {
+  claim result.from.is_of(system, gaze.eye) and result.target.is_of(system, gaze.target)
+
+  // It has the first 1,000 stretches, and a `next` just if any moment comes after them.
+  spec wanted = gaze.follow(system.sky(), span, 1000).stretches
+  spec following = wanted[wanted.size - 1].last + 1
+  claim result.stretches.size == wanted.size
+  claim every i, stretch in wanted { result.stretches[i].is_of(system, span, stretch) }
+  claim result.next == if following <= span.last { span.moment(following) } else { none }
+
   found = gaze.follow(system.sky(), span, max_stretches).stretches
   reached = found[found.size - 1].last
   Timeline {
