@@ -1,6 +1,6 @@
 # Orbits Within Orbits
 
-A planetarium service, over HTTP and on Postgres. Curators enter planets, moons and spacecraft, each on a circular orbit around a parent. Presenters ask for the view from any of them, and have their shows checked for targets that are hidden or too small to see.
+A planetarium service, over HTTP and on Postgres. Curators enter planets, moons and spacecraft, each on a circular orbit around a parent. Presenters ask for the view from any of them, find when a target can be seen, and have their shows checked for targets that are hidden or too small to see.
 
 ## Running it
 
@@ -41,7 +41,29 @@ The first cue fails because the Moon hides the Sun, the second passes, and the t
 
     {"at": "2030-01-01T00:00:00.000Z", "from": {"id": 2, "name": "Earth"}, "passes": false,
      "target": {"body": {"id": 1, "name": "Sun"}, "direction_degrees": 180, "distance_km": 149600000.000,
-                "size_degrees": 0.5331284…, "hidden_by": {"id": 3, "name": "Moon"}, "is_too_small": false}}
+                "size_degrees": 0.5331284…, "hidden_by": {"id": 3, "name": "Moon"}, "is_too_small": false},
+     "stretches": [{"first": "2030-01-01T00:00:00.000Z", "last": "2030-01-01T00:00:00.000Z",
+                    "hidden_by": {"id": 3, "name": "Moon"}, "is_too_small": false}]}
+
+## Timelines, holds and zooms
+
+A timeline says when that eclipse begins and ends:
+
+    api '/systems/1/timeline?from=2&target=1&start=2029-12-31T23:00:00Z&end=2030-01-01T01:00:00Z'
+
+    {"from": {"id": 2, "name": "Earth"}, "target": {"id": 1, "name": "Sun"}, "stretches": [
+      {"first": "2029-12-31T23:00:00.000Z", "last": "2029-12-31T23:59:07.000Z", "hidden_by": null, "is_too_small": false},
+      {"first": "2029-12-31T23:59:08.000Z", "last": "2030-01-01T00:00:52.000Z", "hidden_by": {"id": 3, "name": "Moon"}, "is_too_small": false},
+      {"first": "2030-01-01T00:00:53.000Z", "last": "2030-01-01T01:00:00.000Z", "hidden_by": null, "is_too_small": false}]}
+
+- It judges the target as a view would, at `start` and at every `step_seconds` after it that isn't past `end`. The step is a whole number from 1 to 10^12, and is 1 by default.
+- **Nothing between those moments counts.** An eclipse that begins and ends between two of them is missed, by a timeline and by a held cue alike.
+- A stretch is a longest run of judged moments with the same `hidden_by` and `is_too_small`. An answer has up to 1,000. If there are more, pass its `next` as `start`.
+- The judged moments, times the system's bodies, may be 10,000,000 at most.
+
+A cue may have `hold_seconds`, which is 0 by default. It's then judged at `at` and at each second after, to the end of its hold, and passes only if its target can be seen at all of them. A check gives all of its `stretches`, and its `target` describes the moment `at`. A show's holds may add up to 7,200 seconds.
+
+To zoom, give a cue its own `min_size_degrees`, which replaces the show's for that cue. No zoom uncovers a hidden target.
 
 ## Routes
 
@@ -59,12 +81,13 @@ Each needs a bearer token. The roles are `presenter`, `curator` and `admin`, and
 | `PUT`, `DELETE /systems/:id/bodies/:id` | curator | Replaces a body, transfers and all, or deletes it |
 | `GET /systems/:id/bodies/:id/chain?at=` | presenter | Lists a body and its parents, up to the central body |
 | `GET /systems/:id/view?from=&at=` | presenter | Reports on every other body, as a check does on a target |
+| `GET /systems/:id/timeline?from=&target=&start=&end=` | presenter | Says when a target can be seen |
 | `GET`, `POST /systems/:id/shows` | presenter | Lists a system's shows, or adds one |
 | `GET /shows/:id`, `GET /shows/:id/check` | presenter | Shows a show, or checks its cues |
 | `PUT`, `DELETE /shows/:id` | its author, or a curator | Replaces a show, or deletes it |
 
 - Times are RFC 3339. Lengths are kilometers with up to three decimals, and angles are degrees counterclockwise from one fixed axis.
-- An orbit may also have `is_clockwise`. A view or a show may have `min_size_degrees`, which is one arcminute by default.
+- An orbit may also have `is_clockwise`. A view, a timeline or a show may have `min_size_degrees`, from 0 to 360, which is one arcminute by default.
 - Lists come in pages of up to 100. Pass a page's `next` as `after`.
 - A refusal has an `error`. A 400 names its `field`, unless the request as a whole can't be read, as when its body isn't a JSON object. A 409 has a `code`, such as `loop`, `in_use`, `name_taken` or `quota`.
 - A write that's repeated with the same `idempotency-key` header is done once, apart from making a token.
@@ -81,17 +104,21 @@ These hold for every input, in each call that returns.
 - **The sky is the one that's stored.** Each body has the size, the first orbit and the transfers that are in the rows which were read, and each orbit is around the body that its row names.
 - **Every body is at its parent's place plus its current orbit's offset,** and the current orbit is the latest to have begun. The offset's trigonometry is only tested.
 - **A distance is the length of the line between two bodies' places, to the nearest meter,** and is the same from either end.
-- **A cue fails if a nearer body covers its target.** It passes just when the target's apparent size is at least the show's minimum, no nearer body covers it, and neither it nor the viewpoint is buried in another body. A show passes just when all of its cues do. A check is of the show that was asked for, in its own system, and has each cue at its own moment. Working out an apparent size is only tested.
+- **A cue fails if a nearer body covers its target,** at any second of its hold and whatever its zoom. It passes just when, at each of those seconds, the target's apparent size is at least the cue's own minimum or else the show's, no nearer body covers it, and neither it nor the viewpoint is buried in another body. A show passes just when all of its cues do. A check is of the show that was asked for, in its own system, and has each cue at its own moment. Working out an apparent size is only tested.
+- **A held cue passes just when a cue without a hold, and otherwise the same, would pass at every second of it.**
+- **Stretches have every judged moment exactly once, in order, and agree with the view at that moment** on the hider and on being too small. Two in a row never have the same verdict. A cue's stretches cover its whole hold. A timeline's only stop early after 1,000 whole ones, and then `next` is the moment that follows. Making a timeline's query into its viewpoint, target and moments, and refusing a bad one, is only tested.
 - **The body that's blamed is the one in front.** It hides the target, and isn't buried in another that does. Of those, it has the nearest edge. A body whose edge is further never blocks the line to one whose edge is nearer, except where the two overlap.
 - **A view reports on every other body once.** It and a check give each target's own direction, distance, size and hider.
 - "Covers" is an exact formula in whole meters. It's proved that the line to a covered target's middle is blocked, and that a body covers whatever is dead in line and looks no larger. Beyond that, the formula is only tested, against tracing rays.
 
 ## What's only tested, or checked as it runs
 
-- The SQL is only tested: that it saves what was sent, reads all of a system's or a show's rows, keeps a write within its system, and takes a lock that makes changes wait their turn. So are reading a request, passing the rows that were read and a view's or a chain's query to the proved code, and writing JSON. test/model.py compares the built program with a plain model on random skies.
-- The database doesn't refuse a loop that another program writes. The loop check runs again for each view, chain and check, and those would then fail with 500 until a curator mended the loop. A change has to leave no loop at all, so two loops that no one body can mend have to be mended in SQL.
-- The database checks each write. It keeps each parent and each cue's bodies in their own system, and each time in the years 0 to 9999. It allows a system only one central body, and a body only one orbit from any one moment. Each of those is tested with a bad write.
+- The SQL is only tested: that it saves what was sent, reads all of a system's or a show's rows, keeps a write within its system, and takes a lock that makes changes wait their turn. So are reading a request, passing the rows that were read and a view's, a timeline's or a chain's query to the proved code, and writing JSON. test/model.py compares the built program with a plain model on random skies, and compares their timelines and held cues with a view at each moment.
+- That a craft's transfers are read in order of time is checked each time they're used.
+- The database doesn't refuse a loop that another program writes. The loop check runs again for each view, timeline, chain and check, and those would then fail with 500 until a curator mended the loop. A change has to leave no loop at all, so two loops that no one body can mend have to be mended in SQL.
+- The database checks each write. It keeps each parent and each cue's bodies in their own system, and each time in the years 0 to 9999, as it does the end of a hold. It allows a system only one central body, and a body only one orbit from any one moment. Each of those is tested with a bad write.
 - Directions, apparent sizes and an orbit's offset are tested, on examples and on generated values.
-- Roles are tested on every route, and so are the limits on names and times.
+- Roles are tested on every route, and so are the limits on names and times. The limits on holds, zooms and timelines are tested at their edges, and so is a show that was saved before there were holds.
 - Each route that writes is tested against the replacement of its token, both just before and just after.
-- test/largest.py fills the quotas, and test/crowds.py times the worst ways for a whole system to hide one target. At that size, the slowest view or check takes under a second.
+- test/largest.py fills the quotas, and test/crowds.py times the worst ways for a whole system to hide one target. At that size, the slowest view takes under a second.
+- slow/ten_seconds.py, which the gate doesn't run, times the longest timeline and check in the slowest systems that we could make. Each takes up to about 4 s of one core, on a processor with AVX2, against a limit of ten. Several at once share the cores, and take longer.
