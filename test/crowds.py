@@ -10,7 +10,7 @@ from support.crowds import CROWDS, EPOCH, add_crowd
 from support.service import ok, running
 
 CUES = 1000
-MOST_TIMES_SLOWER = 6  # The worst take about 1.5, or 3 in the slower build of a plain `stet test`.
+MOST_TIMES_SLOWER = 6  # The worst take about 2, or 4 in the slower build of a plain `stet test`.
 
 
 def time_check(show, hider):
