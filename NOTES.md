@@ -1,7 +1,8 @@
 # Notes
 
 ## Open questions about the spec
-None.
+1. Should a family be deleted when a cue names one of its bodies? The ticket doesn't say, and rule 7 forbids leaving the cue. For now it's refused with 409 `in_use`, as for a single body, and no show is changed.
+2. Should a family be deleted when a spacecraft from outside it transfers to one of its bodies? The craft isn't in the family, so by rule 12 it can't be deleted or moved, and by rule 1 it needs its parent. For now that's refused with 409 `in_use` too.
 
 ## Rules that must always hold
 1. At any moment, every body has exactly one chain of parents to the central body.
@@ -14,6 +15,8 @@ None.
 8. Once a token has been replaced, nothing more is saved with it.
 9. A held cue passes just when a cue without a hold, and otherwise the same, would pass at every second of it.
 10. Stretches have every judged moment exactly once, and never disagree with the view at that moment.
+11. A family is deleted whole or not at all.
+12. Every body outside a deleted family is still there afterwards, and is where it would have been, at every moment.
 
 ## Other rules
 **Orbits**
@@ -44,7 +47,9 @@ None.
 - No other program writes to the database.
 - A system's name is unique, and so is a body's within its system. Names and titles have 1 to 100 characters, none of them NUL, and are compared exactly.
 - The central body has the kind `central` and no orbit. It can be renamed and resized, and only goes with its system.
-- A body can't be deleted while anything ever circles it or a cue names it, nor a system while it has a show.
+- A body can't be deleted by itself while anything ever circles it or a cue names it, nor a system while it has a show.
+- A family can't be deleted while a body outside it ever circles one of its bodies, in the past or the future, or a cue names one. The refusal names one such body or show.
+- A repeat of a family's deletion under the same idempotency key gets the first reply, with the names of the bodies that went.
 - An account's writes take turns. A new token waits for those that are ahead of it, and the rest get 401.
 - `ADMIN_TOKEN` signs in as account 1 for as long as it's set, even if that account is given a new token.
 - Accounts can't be listed, demoted or removed. Access is ended by replacing a token.
@@ -57,5 +62,5 @@ None.
 - A system has up to 1,000 bodies and 2,000 transfers. A show has up to 1,000 cues, and an author up to 1,000 shows in each system.
 - A show's holds add up to 7,200 seconds at most.
 - A timeline's judged moments, times its system's bodies, are 10,000,000 at most. That counts all of them up to `end`, even if the answer would stop sooner.
-- At the quotas, every timeline and check answers within ten seconds.
+- At the quotas, every timeline, check and deletion of a family answers within ten seconds.
 - Nothing limits an account's rate of requests, or how many replies are kept for a day under its idempotency keys.
