@@ -90,3 +90,13 @@ pub spec fn is_outward(parents: [Size], order: [Size]) -> Bool {
     center < body < parents.size and (parents[body] == center or order[..i].has(parents[body]))
   }
 }
+
+// Says for each body whether it's `head`, or circles it by way of any number of others.
+pub fn family_of(parents: [Size], head: Size) -> List<Bool> {
+  require center < head < parents.size, parents.all(parent => parent < parents.size)
+
+  var is_member = List.filled(parents.size, false)
+  for body in outward_order(parents) { is_member[body] = body == head or is_member[parents[body]] }
+
+  is_member
+}
