@@ -79,6 +79,7 @@ Each needs a bearer token. The roles are `presenter`, `curator` and `admin`, and
 | `GET /systems/:id/bodies/:id` | presenter | Shows a body |
 | `POST /systems/:id/bodies` | curator | Adds a `planet`, `moon` or `spacecraft` |
 | `PUT`, `DELETE /systems/:id/bodies/:id` | curator | Replaces a body, transfers and all, or deletes it |
+| `DELETE /systems/:id/bodies/:id/family` | curator | Deletes a body with its moons, and theirs in turn |
 | `GET /systems/:id/bodies/:id/chain?at=` | presenter | Lists a body and its parents, up to the central body |
 | `GET /systems/:id/view?from=&at=` | presenter | Reports on every other body, as a check does on a target |
 | `GET /systems/:id/timeline?from=&target=&start=&end=` | presenter | Says when a target can be seen |

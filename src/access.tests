@@ -41,7 +41,7 @@ test "a stolen token can't outlast its replacement by renewing itself just after
   })
 }
 
-const write_routes = 11
+const write_routes = 12
 
 // A request that works, from account 2, for each route that writes.
 fn every_write() -> [Call; write_routes] {
@@ -58,6 +58,7 @@ fn every_write() -> [Call; write_routes] {
     ada.new_request("POST", "{sol.path()}/bodies", venus),
     ada.new_request("PUT", mars, venus),
     ada.new_request("DELETE", mars, ""),
+    ada.new_request("DELETE", "{mars}/family", ""),
     ada.new_request("POST", "{sol.path()}/shows", show_json("New", [])),
     ada.new_request("PUT", show, show_json("New", [])),
     ada.new_request("DELETE", show, ""),

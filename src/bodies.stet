@@ -1,4 +1,5 @@
 // The routes for a system's bodies.
+import json { Json }
 import server/db { Tx }
 import server/http { Created }
 import server/row_ids { Id }
@@ -6,6 +7,7 @@ import server/verbs { Verbs }
 import ./access { Bearer, Bodies, Curator, Presenter, Systems }
 import ./catalog
 import ./entry { Body, NewBody }
+import ./views { Named }
 
 pub fn add_routes(edit router: http.Router<Bearer>) {
   router.query("GET /systems/:system_id/bodies/:id", show_body)
@@ -16,6 +18,7 @@ pub fn add_routes(edit router: http.Router<Bearer>) {
     group.change("POST /systems/:system_id/bodies", add_body)
     group.change("PUT /systems/:system_id/bodies/:id", catalog.replace_body)
     group.change("DELETE /systems/:system_id/bodies/:id", catalog.delete_body)
+    group.change("DELETE /systems/:system_id/bodies/:id/family", delete_family)
   })
 }
 
@@ -25,4 +28,20 @@ fn show_body(reader: Presenter, edit tx: Tx, system_id: Id<Systems>, id: Id<Bodi
 
 fn add_body(curator: Curator, edit tx: Tx, system_id: Id<Systems>, new: NewBody) -> Created<Body> {
   Created(catalog.add_body(curator, edit tx, system_id, new))
+}
+
+data DeletedFamily is Json { deleted: List<Named> }
+
+// Otherwise every repeat would be refused for naming rows that are gone, and a curator who lost the
+// first reply could never learn what went.
+DeletedFamily is row_ids.Searchable { skip deleted }
+
+fn delete_family(
+  curator: Curator,
+  edit tx: Tx,
+  system_id: Id<Systems>,
+  id: Id<Bodies>,
+) -> DeletedFamily {
+  members = catalog.delete_family(curator, edit tx, system_id, id)
+  DeletedFamily { deleted: members.map(body => Named { id: body.id, name: body.name }) }
 }

@@ -8,6 +8,7 @@ import server/row
 import server/row_ids { Id }
 import ./access { Bodies, Curator, Presenter, Systems }
 import ./entry { Body, Kind, Name, NewBody, Transfer }
+import ./family
 import ./orbit { Course, Radius }
 import ./sky { Adrift, Sky }
 
@@ -313,6 +314,36 @@ pub fn delete_body(curator: Curator, edit tx: Tx, system_id: Id<Systems>, id: Id
       "delete from {access.bodies_to_edit(curator, before.system.id)} where id = {id}"
     )
   })
+}
+
+// Returns the bodies that went, in order of id.
+pub fn delete_family(
+  curator: Curator,
+  edit tx: Tx,
+  system_id: Id<Systems>,
+  id: Id<Bodies>,
+) -> List<Body> {
+  members = family.to_delete(lock(curator.caller, edit tx, system_id), id)
+  ids = members.map(body => body.id)
+
+  if tx.one<Int>("""
+    select show_id from {access.cues(curator.caller)}
+    where system_id = {system_id} and (from_id = any({ids}) or target_id = any({ids})) limit 1
+    """)
+      is some(show_id) {
+    fail error.conflict("Show {show_id} has a cue that names one of the family.", code: "in_use")
+  }
+
+  _ = change(curator, edit tx, system_id, (same, before) => {
+    same.execute(
+      "delete from {access.orbits_to_edit(curator, before.system.id)} where body_id = any({ids})"
+    )
+    same.execute(
+      "delete from {access.bodies_to_edit(curator, before.system.id)} where id = any({ids})"
+    )
+  })
+
+  members
 }
 
 // This needn't go through `change`, since it leaves no system to check.

@@ -1,0 +1,172 @@
+import keys
+import server/scenarios { Reply }
+import ./fixtures {
+  TestSystem, add_account, add_system, admin, body_json, cue_json, orbit_json, show_json,
+  transfer_json, with_server,
+}
+
+with scenarios, Keys, keys.KeyChecks = fixtures.server_keys()
+
+const jupiter = 2
+const io = 3
+const europa = 4
+const lander = 5
+const mars = 6
+const phobos = 7
+
+// It has to be the first system that's added, so that its bodies have those ids.
+fn add_sol() -> TestSystem {
+  sol = add_system()
+  for (id, name, kind, parent) in [
+    (jupiter, "Jupiter", "planet", sol.sun),
+    (io, "Io", "moon", jupiter),
+    (europa, "Europa", "moon", jupiter),
+    (lander, "Lander", "spacecraft", europa),
+    (mars, "Mars", "planet", sol.sun),
+    (phobos, "Phobos", "moon", mars),
+  ] {
+    expect sol.add(body_json(name, kind, 1, orbit_json(parent))) == id
+  }
+
+  sol
+}
+
+fn TestSystem.family(self, id: Int) -> Text { "{@path()}/bodies/{id}/family" }
+fn TestSystem.delete_family(self, id: Int) -> Reply { admin().delete(@family(id)) }
+
+fn names_at(reply: Reply, list: Str) -> List<Text> {
+  List.filled_by(reply.int_at("{list}.size"), i => reply.text_at("{list}.{i}.name"))
+}
+
+fn TestSystem.names(self) -> List<Text> { names_at(admin().get(@path()), "bodies") }
+fn deleted(reply: Reply) -> List<Text> { names_at(reply, "deleted") }
+fn is_in_use(reply: Reply) -> Bool { reply.status() == 409 and reply.text_at("code") == "in_use" }
+
+test "a planet goes with its moons and their craft, and the rest stay as they were" {
+  with_server(() => {
+    sol = add_sol()
+    before = admin().get(sol.path())
+
+    reply = add_account("cora", "curator").delete(sol.family(jupiter))
+    expect reply.status() == 200
+    expect reply.json_at("deleted")
+      == `[{"id":2,"name":"Jupiter"},{"id":3,"name":"Io"},{"id":4,"name":"Europa"},{"id":5,"name":"Lander"}]`
+
+    kept = [0, 5, 6].map(i => before.json_at("bodies.{i}"))
+    expect admin().get(sol.path()).json_at("bodies") == "[{kept.join(",")}]"
+    expect admin().get("{sol.path()}/bodies/{io}").status() == 404
+    expect sol.delete_family(jupiter).status() == 404
+
+    new_io = body_json("Io", "moon", 1, orbit_json(mars))
+    expect admin().post("{sol.path()}/bodies", new_io).status() == 201
+  })
+}
+
+test "a body with no moons is a family of one, and a family's parent stays" {
+  with_server(() => {
+    sol = add_sol()
+    expect deleted(sol.delete_family(io)) == ["Io"]
+    expect deleted(sol.delete_family(europa)) == ["Europa", "Lander"]
+    expect sol.names() == ["Sun", "Jupiter", "Mars", "Phobos"]
+  })
+}
+
+test "a family is listed by id, even where a moon is older than what it circles" {
+  with_server(() => {
+    sol = add_sol()
+    expect sol.replace(io, body_json("Io", "moon", 1, orbit_json(phobos))).status() == 200
+    expect deleted(sol.delete_family(mars)) == ["Io", "Mars", "Phobos"]
+  })
+}
+
+// Has Lander start around Europa, and move to this parent.
+fn TestSystem.send_lander(self, parent: Int, at: Str = "2030-01-04T00:00:00Z") {
+  transfer = "\{\"at\":\"{at}\",\"orbit\":{orbit_json(parent)}}"
+  craft = body_json("Lander", "spacecraft", 1, orbit_json(europa), [transfer])
+  expect @replace(lander, craft).status() == 200
+}
+
+test "a craft goes with the family that it starts in, whether it then leaves or stays" {
+  with_server(() => {
+    sol = add_sol()
+    sol.send_lander(each(sol.sun, phobos, europa))
+    expect deleted(sol.delete_family(europa)) == ["Europa", "Lander"]
+    expect sol.names() == ["Sun", "Jupiter", "Io", "Mars", "Phobos"]
+  })
+}
+
+test "a presenter, the central body, another system and a single delete are all refused" {
+  with_server(() => {
+    (sol, cora) = (add_sol(), add_account("cora", "curator"))
+    before = admin().get(sol.path()).body
+
+    expect add_account("pat", "presenter").delete(sol.family(jupiter)).status() == 403
+    expect is_in_use(cora.delete(sol.family(sol.sun)))
+    expect cora.delete(add_system("Other").family(jupiter)).status() == 404
+    expect cora.delete("/systems/99/bodies/{jupiter}/family").status() == 404
+    expect is_in_use(cora.delete("{sol.path()}/bodies/{jupiter}"))
+    expect admin().get(sol.path()).body == before
+  })
+}
+
+test "a show passes once the family that hid its target has gone" {
+  with_server(() => {
+    added = admin().post("/systems", fixtures.system_json("Sol").replace(":100}", ":1000}"))
+    sol = TestSystem { id: added.int_at("id"), sun: added.int_at("bodies.0.id") }
+    near = sol.add(body_json("Near", "planet", 600, orbit_json(sol.sun, km: 5000)))
+    far = sol.add(body_json("Far", "planet", 10, orbit_json(sol.sun, km: 10_000)))
+    _ = sol.add(body_json("Moon", "moon", 1, orbit_json(near, km: 700, degrees: 90)))
+    show = "/shows/{sol.add_show([cue_json("00:00:00", far, sol.sun)])}"
+    (saved, report) = (admin().get(show).body, admin().get("{show}/check"))
+    expect report.json_at("passes") == "false"
+    expect report.text_at("cues.0.target.hidden_by.name") == "Near"
+
+    expect deleted(sol.delete_family(near)) == ["Near", "Moon"]
+    expect admin().get(show).body == saved
+    expect admin().get("{show}/check").json_at("passes") == "true"
+  })
+}
+
+test "a family stays whole while a craft from outside it ever circles one of its bodies" {
+  (host, at) = (each(mars, phobos), each("0000-01-01T00:00:00Z", "9999-12-31T23:59:59Z"))
+  with_server(() => {
+    sol = add_sol()
+    sol.send_lander(host, at)
+    before = admin().get(sol.path()).body
+
+    refused = sol.delete_family(mars)
+    expect is_in_use(refused)
+    expect refused.text_at("error")
+      == "Body {lander} transfers to body {host}, from outside the family."
+    expect admin().get(sol.path()).body == before
+
+    expect deleted(sol.delete_family(lander)) == ["Lander"]
+    expect deleted(sol.delete_family(mars)) == ["Mars", "Phobos"]
+  })
+}
+
+test "a family stays whole while a cue names any of its bodies" {
+  (from, target) = each((jupiter, mars), (lander, mars), (mars, lander), (io, europa))
+  with_server(() => {
+    sol = add_sol()
+    show = sol.add_show([cue_json("00:00:00", mars, phobos), cue_json("00:00:00", from, target)])
+    before = [sol.path(), "/shows/{show}"].map(path => admin().get(path).body)
+
+    refused = sol.delete_family(jupiter)
+    expect is_in_use(refused)
+    expect refused.text_at("error") == "Show {show} has a cue that names one of the family."
+    expect [sol.path(), "/shows/{show}"].map(path => admin().get(path).body) == before
+
+    expect admin().delete("/shows/{show}").status() == 204
+    expect sol.delete_family(jupiter).status() == 200
+  })
+}
+
+test "a repeat under the same key gets the first reply" {
+  with_server(() => {
+    (sol, client) = (add_sol(), admin().with_header("idempotency-key", "k"))
+    first = client.delete(sol.family(jupiter))
+    again = client.delete(sol.family(jupiter))
+    expect again.status() == 200 and again.body == first.body
+  })
+}
