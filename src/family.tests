@@ -1,4 +1,5 @@
 import keys
+import tasks
 import server/scenarios { Reply }
 import ./fixtures {
   TestSystem, add_account, add_system, admin, body_json, cue_json, orbit_json, show_json,
@@ -168,5 +169,68 @@ test "a repeat under the same key gets the first reply" {
     first = client.delete(sol.family(jupiter))
     again = client.delete(sol.family(jupiter))
     expect again.status() == 200 and again.body == first.body
+  })
+}
+
+test "whatever fails, a family is deleted whole or not at all, and a retry says what went" {
+  with_server(() => {
+    (sol, client) = (add_sol(), admin().with_header("idempotency-key", "k"))
+    before = admin().get(sol.path()).body
+
+    reply = simulate(() => client.delete(sol.family(jupiter)))
+    if reply.end is :status(200) or admin().get(sol.path()).body != before {
+      expect sol.names() == ["Sun", "Mars", "Phobos"]
+    }
+
+    expect deleted(client.delete(sol.family(jupiter))) == ["Jupiter", "Io", "Europa", "Lander"]
+    expect sol.names() == ["Sun", "Mars", "Phobos"]
+  })
+}
+
+// Sends a request just as Jupiter's family is deleted. Returns its reply, and then the deletion's.
+fn TestSystem.race(self, method: Str, path: Str, body: Str) -> (Reply, Reply) {
+  other = admin().new_request(method, "{@path()}/{path}", body)
+  simulate(only: [], () => tasks.all(() => other.send(), () => @delete_family(jupiter)))
+}
+
+test "a moon that's added just as its family is deleted goes with it, or is refused" {
+  with_server(() => {
+    sol = add_sol()
+    (added, reply) = sol.race("POST", "bodies", body_json("New", "moon", 1, orbit_json(io)))
+    expect added.status() == if deleted(reply).has("New") { 201 } else { 400 }
+    expect sol.names() == ["Sun", "Mars", "Phobos"]
+  })
+}
+
+test "a moon that's moved out just as its family is deleted stays, or is already gone" {
+  with_server(() => {
+    sol = add_sol()
+    (moved, reply) = sol.race("PUT", "bodies/{io}", body_json("Io", "moon", 1, orbit_json(mars)))
+    expect moved.status() == if deleted(reply).has("Io") { 404 } else { 200 }
+    expect sol.names().has("Io") == (moved.status() == 200)
+  })
+}
+
+test "when a family is deleted just as a cue or a craft comes to need it, one of them is refused" {
+  visit = transfer_json("01:00:00", orbit_json(io))
+  (path, body) = each(
+    ("shows", show_json("Tour", [cue_json("00:00:00", mars, io)])),
+    ("bodies", body_json("Ship", "spacecraft", 1, orbit_json(mars), [visit])),
+  )
+  with_server(() => {
+    (added, reply) = add_sol().race("POST", path, body)
+    expect (added.status() == 201 and is_in_use(reply))
+      or (added.status() == 400 and deleted(reply).size == 4)
+  })
+}
+
+test "when a family and one within it are deleted at once, each body is reported once" {
+  with_server(() => {
+    (inner, outer) = add_sol().race("DELETE", "bodies/{europa}/family", "")
+    if inner.status() == 404 {
+      expect deleted(outer) == ["Jupiter", "Io", "Europa", "Lander"]
+    } else {
+      expect deleted(inner) == ["Europa", "Lander"] and deleted(outer) == ["Jupiter", "Io"]
+    }
   })
 }
