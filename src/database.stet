@@ -118,5 +118,18 @@ pub Migrations is db.Schema {
           check (hold_seconds = 0 or at + hold_seconds * interval '1 second' < '10000-01-01 00:00Z')
         """,
     ),
+    // Postgres looks for the cues that name each body that's deleted. With `system_id` first in
+    // both indexes it could pick the wrong one, and read all of a system's cues for each body.
+    db.step(
+      "index_cue_from",
+      "create index concurrently if not exists cue_by_from_id on cue (from_id, system_id)",
+    ),
+    db.step(
+      "index_cue_target",
+      "create index concurrently if not exists cue_by_target_id on cue (target_id, system_id)",
+    ),
+    db.step("drop_cue_by_viewpoint", "drop index concurrently if exists cue_by_viewpoint")
+      .ignorable(),
+    db.step("drop_cue_by_target", "drop index concurrently if exists cue_by_target").ignorable(),
   ]
 }
