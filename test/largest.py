@@ -90,6 +90,21 @@ with running():
     timed("DELETE", f"{path}/bodies/{ids[-1]}")
     timed("DELETE", path)
 
+    # The largest family is one chain, whose last craft has all of the transfers.
+    system = ok("POST", "/systems", {"name": "Family", "epoch": stamp(0), "central_body": center})
+    path, ids = f"/systems/{system['id']}", [system["bodies"][0]["id"]]
+    for number in range(1, BODIES - 1):
+        ids.append(ok("POST", f"{path}/bodies", craft(number, ids[-1]))["id"])
+    last = craft(BODIES - 1, ids[0], TRANSFERS)
+    ids.append(ok("POST", f"{path}/bodies", {**last, "orbit": orbit(ids[-1])})["id"])
+
+    start = time.monotonic()
+    deleted = timed("DELETE", f"{path}/bodies/{ids[1]}/family")["deleted"]
+    assert time.monotonic() - start < 10
+    assert deleted == [{"id": ids[number], "name": f"{number:0100}"} for number in range(1, BODIES)]
+    assert ok("GET", path)["bodies"] == system["bodies"]
+    ok("POST", f"{path}/bodies", last)
+
     # The README's system has four bodies.
     center = {"name": "Sun", "radius_km": 696000}
     system = ok("POST", "/systems", {"name": "Sol", "epoch": stamp(0), "central_body": center})

@@ -164,6 +164,53 @@ def try_held_cue(path, bodies):
     tally["hold fails later"] += instants[0]["passes"] and not held["passes"]
 
 
+def family(bodies, head):
+    moons = [id for id, body in bodies.items() if "orbit" in body and body["orbit"]["parent_id"] == head]
+    return {head}.union(*(family(bodies, moon) for moon in moons))
+
+
+def try_family(path, bodies, head, named):
+    """Cues name the bodies in `named`. Returns the bodies that are left."""
+    members = family(bodies, head)
+    others = {id: body for id, body in bodies.items() if id not in members}
+    is_circled = any(members & set(chain(bodies, id, second)) for id in others for second in SECONDS)
+
+    def sky():
+        """Each body as it's stored, and where it is before, at and after every transfer."""
+        stored = ok("GET", path)["bodies"]
+        found = {body["id"]: [body] for body in stored}
+        for second in range(-5, 6):
+            for seen in ok("GET", f"{path}/view?from={stored[0]['id']}&at={stamp(second)}")["bodies"]:
+                found[seen["body"]["id"]].append((seen["direction_degrees"], seen["distance_km"]))
+        return found
+
+    before = sky()
+    status, reply = call("DELETE", f"{path}/bodies/{head}/family")
+    if is_circled or members & named:
+        assert (status, reply["code"]) == (409, "in_use") and sky() == before, reply
+        tally["family is circled" if is_circled else "family has a cue"] += 1
+        return bodies
+
+    assert (status, reply) == (200, {"deleted": [{"id": id, "name": bodies[id]["name"]} for id in sorted(members)]})
+    assert sky() == {id: before[id] for id in others}
+    tally["family of several goes"] += len(members) > 1
+    return others
+
+
+def try_families(path, bodies):
+    for show in ok("GET", f"{path}/shows")["items"]:
+        ok("DELETE", f"/shows/{show['id']}")
+    eye, target = random.sample(list(bodies), 2)
+    cue = {"at": stamp(0), "from_id": eye, "target_id": target}
+    show = ok("POST", f"{path}/shows", {"title": "Last", "cues": [cue]})
+
+    for named in [{eye, target}, set()]:
+        for head in random.sample(list(bodies)[1:], len(bodies) - 1):
+            if head in bodies:
+                bodies = try_family(path, bodies, head, named)
+        ok("PUT", f"/shows/{show['id']}", {"title": "Last", "cues": []})
+
+
 def random_craft(name, parents):
     def orbit():
         return {
@@ -227,12 +274,13 @@ def try_system(name):
     for _ in range(5):
         try_timeline(path, bodies)
         try_held_cue(path, bodies)
+    return path, bodies
 
 
 random.seed(1)
 with running():
-    for number in range(30):
-        try_system(f"System {number}")
+    for path, bodies in [try_system(f"System {number}") for number in range(30)]:
+        try_families(path, bodies)
 
 print(dict(tally))
-assert len(tally) == 9 and min(tally.values()) >= 20, "some outcome was hardly tried"
+assert len(tally) == 12 and min(tally.values()) >= 20, "some outcome was hardly tried"
