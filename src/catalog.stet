@@ -323,6 +323,15 @@ pub fn delete_family(
   system_id: Id<Systems>,
   id: Id<Bodies>,
 ) -> List<Body> {
+  // Nothing is written unless the family may go, in the system as it is once that's locked.
+  claim before change(_, _, _, _) {
+    last lock(_, _, locked) returned system
+      and locked == system_id
+      and last family.to_delete(asked, head) returned _
+      and identical(asked, system)
+      and head == id
+  }
+
   members = family.to_delete(lock(curator.caller, edit tx, system_id), id)
   ids = members.map(body => body.id)
 

@@ -95,8 +95,21 @@ pub spec fn is_outward(parents: [Size], order: [Size]) -> Bool {
 pub fn family_of(parents: [Size], head: Size) -> List<Bool> {
   require center < head < parents.size, parents.all(parent => parent < parents.size)
 
+  claim if succeeds { result.size == parents.size and not result[center] }
+  claim if succeeds {
+    every body in 1..parents.size { result[body] == (body == head or result[parents[body]]) }
+  }
+
+  order = outward_order(parents)
   var is_member = List.filled(parents.size, false)
-  for body in outward_order(parents) { is_member[body] = body == head or is_member[parents[body]] }
+  for done, body in order {
+    invariant is_member.size == parents.size and not is_member[center]
+    invariant every placed in order[..done] {
+      is_member[placed] == (placed == head or is_member[parents[placed]])
+    }
+
+    is_member[body] = body == head or is_member[parents[body]]
+  }
 
   is_member
 }
