@@ -65,6 +65,17 @@ A cue may have `hold_seconds`, which is 0 by default. It's then judged at `at` a
 
 To zoom, give a cue its own `min_size_degrees`, which replaces the show's for that cue. No zoom uncovers a hidden target.
 
+## Deleting a family
+
+A body's family is itself, every body whose first orbit is around it, and their families in turn. So a spacecraft belongs where it starts, even if it later leaves. This takes out the Earth, the Moon and the probe, once the show that names them has gone:
+
+    api /shows/1 -X DELETE
+    api /systems/1/bodies/2/family -X DELETE
+
+    {"deleted": [{"id": 2, "name": "Earth"}, {"id": 3, "name": "Moon"}, {"id": 4, "name": "Probe"}]}
+
+They're listed in order of id. It's a 409 `in_use`, and nothing is deleted, if the body is the central one, if a cue names any of the family, or if a spacecraft from outside the family ever transfers to one of them.
+
 ## Routes
 
 Each needs a bearer token. The roles are `presenter`, `curator` and `admin`, and each may do what those before it may.
@@ -103,6 +114,7 @@ These hold for every input, in each call that returns.
 - **In any sky that's accepted, every body has exactly one chain of parents to the central body, at every moment.** A sky is only refused for a loop if some body really has no chain at the moment that's named. The chain that's reported for a body is that chain.
 - **No route can skip the check for loops.** A route can only get at a system's bodies or orbits, to write them, in `catalog.change` or to delete the whole system, and only once it has locked that system. After each change the system is read back and checked, and if that fails the transaction is made to fail. The proof knows which functions are called, and not what their SQL does. It doesn't cover a new way to those tables that's added to src/access.stet.
 - **The sky is the one that's stored.** Each body has the size, the first orbit and the transfers that are in the rows which were read, and each orbit is around the body that its row names.
+- **The bodies that are picked for deletion are just the body's family,** each once, in the system as it is once it's locked. **No body that stays ever circles one of them,** on its first orbit or after any transfer. The sky only stands in the way for the central body, or for a craft that transfers in from outside. Looking for cues that name them, deleting just those rows, and listing them by id in the reply are only tested.
 - **Every body is at its parent's place plus its current orbit's offset,** and the current orbit is the latest to have begun. The offset's trigonometry is only tested.
 - **A distance is the length of the line between two bodies' places, to the nearest meter,** and is the same from either end.
 - **A cue fails if a nearer body covers its target,** at any second of its hold and whatever its zoom. It passes just when, at each of those seconds, the target's apparent size is at least the cue's own minimum or else the show's, no nearer body covers it, and neither it nor the viewpoint is buried in another body. A show passes just when all of its cues do. A check is of the show that was asked for, in its own system, and has each cue at its own moment. Working out an apparent size is only tested.
@@ -115,11 +127,13 @@ These hold for every input, in each call that returns.
 ## What's only tested, or checked as it runs
 
 - The SQL is only tested: that it saves what was sent, reads all of a system's or a show's rows, keeps a write within its system, and takes a lock that makes changes wait their turn. So are reading a request, passing the rows that were read and a view's, a timeline's or a chain's query to the proved code, and writing JSON. test/model.py compares the built program with a plain model on random skies, and compares their timelines and held cues with a view at each moment.
+- A family is deleted in one transaction. That it goes whole or not at all is tested through crashes and lost replies, and against other writes at the same time. That every other body stays, and is where it was, is tested by test/model.py on random skies, before, at and after each transfer.
 - That a craft's transfers are read in order of time is checked each time they're used.
-- The database doesn't refuse a loop that another program writes. The loop check runs again for each view, timeline, chain and check, and those would then fail with 500 until a curator mended the loop. A change has to leave no loop at all, so two loops that no one body can mend have to be mended in SQL.
+- The database doesn't refuse a loop that another program writes. The loop check runs again for each view, timeline, chain and check, and those would then fail with 500 until a curator mended the loop. So would deleting a family, if the loop were of first orbits. A change has to leave no loop at all, so two loops that no one body can mend have to be mended in SQL.
 - The database checks each write. It keeps each parent and each cue's bodies in their own system, and each time in the years 0 to 9999, as it does the end of a hold. It allows a system only one central body, and a body only one orbit from any one moment. Each of those is tested with a bad write.
 - Directions, apparent sizes and an orbit's offset are tested, on examples and on generated values.
 - Roles are tested on every route, and so are the limits on names and times. The limits on holds, zooms and timelines are tested at their edges, and so is a show that was saved before there were holds.
 - Each route that writes is tested against the replacement of its token, both just before and just after.
 - test/largest.py fills the quotas, and test/crowds.py times the worst ways for a whole system to hide one target. At that size, the slowest view takes under a second.
+- Deleting the largest family takes under a second. test/largest.py times that, and slow/many_cues.py, which the gate doesn't run, times it beside a million cues.
 - slow/ten_seconds.py, which the gate doesn't run, times the longest timeline and check in the slowest systems that we could make. Each takes up to about 4 s of one core, on a processor with AVX2, against a limit of ten. Several at once share the cores, and take longer.
