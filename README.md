@@ -111,16 +111,19 @@ NOTES.md has the finer rules, and the quotas.
 
 These hold for every input, in each call that returns.
 
+They're about the places that the program works out, which are rounded to the meter, and not about the exact circles that were entered. **So rounding can decide a tie.** A viewpoint that's exactly on a planet's surface often counts as inside it, and then the planet hides everything. A target that's exactly covered, or of exactly the least size, can pass at one second and fail at the next. REVIEWS.md has examples.
+
 - **In any sky that's accepted, every body has exactly one chain of parents to the central body, at every moment.** A sky is only refused for a loop if some body really has no chain at the moment that's named. The chain that's reported for a body is that chain.
 - **No route can skip the check for loops.** A route can only get at a system's bodies or orbits, to write them, in `catalog.change` or to delete the whole system, and only once it has locked that system. After each change the system is read back and checked, and if that fails the transaction is made to fail. The proof knows which functions are called, and not what their SQL does. It doesn't cover a new way to those tables that's added to src/access.stet.
 - **The sky is the one that's stored.** Each body has the size, the first orbit and the transfers that are in the rows which were read, and each orbit is around the body that its row names.
-- **The bodies that are picked for deletion are just the body's family,** each once, in the system as it is once it's locked. **No body that stays ever circles one of them,** on its first orbit or after any transfer. The sky only stands in the way for the central body, or for a craft that transfers in from outside. Looking for cues that name them, deleting just those rows, and listing them by id in the reply are only tested.
-- **Every body is at its parent's place plus its current orbit's offset,** and the current orbit is the latest to have begun. The offset's trigonometry is only tested.
+- **The bodies that are picked for deletion are just the body's family,** each once. **No body that stays ever circles one of them,** on its first orbit or after any transfer. Cues aside, a family is only refused if it's the central body's, or a craft from outside transfers to one of its bodies. The rest is only tested: that no other write slips in after the family is picked, that a cue which names one of them is found, and that just those bodies are deleted and listed.
+- **Every body is at its parent's place plus its current orbit's offset,** and the current orbit is the latest to have begun. Working out that offset, from the orbit's radius, period, angle and direction, is only tested.
 - **A distance is the length of the line between two bodies' places, to the nearest meter,** and is the same from either end.
-- **A cue fails if a nearer body covers its target,** at any second of its hold and whatever its zoom. It passes just when, at each of those seconds, the target's apparent size is at least the cue's own minimum or else the show's, no nearer body covers it, and neither it nor the viewpoint is buried in another body. A show passes just when all of its cues do. A check is of the show that was asked for, in its own system, and has each cue at its own moment. Working out an apparent size is only tested.
+- **A cue fails if a nearer body covers its target,** at any second of its hold and whatever its zoom. A show passes just when all of its cues do. A check is of the show that was asked for, in its own system, and has each cue at its own moment.
+- **A cue passes just when its target is large enough and isn't hidden, at each second of its hold.** Large enough is at least the cue's own least size, or else the show's. A third body hides the target if it's nearer and covers it, if the target is wholly inside it, or if the viewpoint's center is inside it. The viewpoint's own body hides nothing. Working out an apparent size is only tested.
 - **A held cue passes just when a cue without a hold, and otherwise the same, would pass at every second of it.**
 - **Stretches have every judged moment exactly once, in order, and agree with the view at that moment** on the hider and on being too small. Two in a row never have the same verdict. A cue's stretches cover its whole hold. A timeline's only stop early after 1,000 whole ones, and then `next` is the moment that follows. Making a timeline's query into its viewpoint, target and moments, and refusing a bad one, is only tested.
-- **The body that's blamed is the one in front.** It hides the target, and isn't buried in another that does. Of those, it has the nearest edge. A body whose edge is further never blocks the line to one whose edge is nearer, except where the two overlap.
+- **The body that's blamed is the one in front.** It hides the target, and isn't buried in another that does. Of those, it has the nearest edge. A body with a further edge never blocks the view of one with a nearer edge, except where the two overlap.
 - **A view reports on every other body once.** It and a check give each target's own direction, distance, size and hider.
 - "Covers" is an exact formula in whole meters. It's proved that the line to a covered target's middle is blocked, and that a body covers whatever is dead in line and looks no larger. Beyond that, the formula is only tested, against tracing rays.
 
@@ -135,5 +138,5 @@ These hold for every input, in each call that returns.
 - Roles are tested on every route, and so are the limits on names and times. The limits on holds, zooms and timelines are tested at their edges, and so is a show that was saved before there were holds.
 - Each route that writes is tested against the replacement of its token, both just before and just after.
 - test/largest.py fills the quotas, and test/crowds.py times the worst ways for a whole system to hide one target. At that size, the slowest view takes under a second.
-- Deleting the largest family takes under a second. test/largest.py times that, and slow/many_cues.py, which the gate doesn't run, times it beside a million cues.
+- Deleting the largest family takes under a second in test/largest.py, and beside a million cues in slow/many_cues.py, which the gate doesn't run. But on a server that has already been asked to delete a few families, it can take ten seconds for each million cues in its system. See REVIEWS.md.
 - slow/ten_seconds.py, which the gate doesn't run, times the longest timeline and check in the slowest systems that we could make. Each takes up to about 4 s of one core, on a processor with AVX2, against a limit of ten. Several at once share the cores, and take longer.

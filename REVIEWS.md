@@ -41,3 +41,11 @@ The two questions at the top of NOTES.md are still open. Both cases give 409 `in
 - About 9,000 random reads and writes on one system, by ten curators through two copies of the server. None gave a 5xx or left a body without its parent. Two admins replacing each other's tokens at once always left just one of them with access.
 - Killing the server while it deleted a family of 999. It went whole or not at all, and a repeat gave all the names.
 - A system and a show at their quotas, with 40 checks or 30 writes at once. slow/ten_seconds.py's slowest answer took 2.1 s.
+
+### What README.md calls proved
+
+Each sentence was read against its claims, and four things were corrected.
+- The rules of sight are about rounded places, as bug 1 shows.
+- It isn't proved that a family is picked from the system as it is once that's locked. In a scratch copy whose `catalog.lock` read the system before it locked it, src/catalog.stet's claims were still proved.
+- All of an orbit's offset is only tested, and not just its trigonometry.
+- A viewpoint needn't be buried in a body to be blinded by it, since its center is enough. And a target that's buried in the viewpoint's own body can pass.
