@@ -49,3 +49,37 @@ Each sentence was read against its claims, and four things were corrected.
 - It isn't proved that a family is picked from the system as it is once that's locked. In a scratch copy whose `catalog.lock` read the system before it locked it, src/catalog.stet's claims were still proved.
 - All of an orbit's offset is only tested, and not just its trigonometry.
 - A viewpoint needn't be buried in a body to be blinded by it, since its center is enough. And a target that's buried in the viewpoint's own body can pass.
+
+## 2027-01-07, a second review, at 6a42149
+
+This one looked where the review above didn't, and found one more bug. The code hasn't changed since that review, so its two bugs and four questions are still open. Everything was run on `stet build`'s program, with Postgres 15, its default `work_mem` and four cores.
+
+### Bugs
+
+**1. Once the service has about 300,000 shows, a curator's save of a long show takes over 20 seconds, and everyone else who writes in that system waits.**
+
+- *Input,* all through the API and within the quotas. 300 presenters each save 50 shows of one cue in each of 20 systems. Wait a minute or so, for Postgres to analyze the table by itself. Another system has just a Sun and an Earth. There, a curator saves a show of 1,000 cues, a second apart, from the Earth to the Sun.
+- *The right answer.* A 201 in well under a second. The same request takes 0.06 s from a presenter, and took 0.14 s from the curator when there were 250,000 shows. The other shows have nothing to do with this one, and no quota limits their total.
+- *What it did.* It took 22.6 to 28.8 s, in four tries, one of them after a restart. A presenter who saved a show of one cue in that system meanwhile waited 22.1 s. A curator's `PUT` of a presenter's show of 1,000 cues took 25.0 s. A show of 100 cues took 2.5 s.
+- With about 450,000 shows, the rest added in SQL, two tries of three gave a 503 after 30 s, and saved nothing. An admin's save took 25.4 s. It doesn't rise steadily: in another database, filled in SQL, it took 23 s with 300,000 shows and under a second with 600,000.
+
+### For the owner to decide
+
+Each was tried. NOTES.md names the first two.
+
+1. **Should one account's share of the server be limited?** While one presenter kept 100 of the longest timelines going, another's timeline, which takes 1 s alone, took 18 to 22 s or got a 429. NOTES.md promises ten seconds. Views and a check without holds still took 0.03 s at most.
+2. **Should the replies that are kept for an account be limited?** One presenter saved the same show of 1,000 cues over and over, one request at a time, with a new idempotency key for each. That stored 109 MB in a minute, which would be over 150 GB in the day that they're kept.
+3. **Should a build from before holds refuse to start on today's database?** It starts and serves, as it might after a rollback, or beside a newer copy. In the README's system, a cue from the Earth to the Sun at 2029-12-31T23:50:00Z, held for 1,200 s, rightly fails. The build at 08e5794 says that it passes. Reading the show from that build and saving it under a new title erases the hold, and then it passes on today's build too.
+4. **Should an unknown name in a query be refused, as one in a body is?** It's ignored. A timeline from the Earth to the Sun with `min_size=1`, a slip for `min_size_degrees=1`, says that the Sun can be seen, though it's under a degree across. `DELETE …/family?dry_run=true` deletes the family.
+5. **Should changing `ADMIN_TOKEN` end account 1's other token?** This is the reverse of question 4 above. A token from `POST /accounts/1/token` still adds admins after a restart with a new `ADMIN_TOKEN`. So whoever had a leaked `ADMIN_TOKEN` can stay in, with no new account to give them away.
+
+### What else was tried, with no bug found
+
+- Upgrading a database from the first finished build, with three new copies starting at once beside the old one. Its tokens, its idempotency keys and its times outside the years 0 to 9999 still worked. Four copies also started at once on an empty database.
+- A database whose defaults are another time zone, date style and isolation level, and one that was dumped and restored.
+- Cutting the database's connections about every tenth of a second, while four presenters saved shows and retried under their keys. Each of 2,064 shows was saved once and whole, and the pages listed each once. With the database out of reach, requests got 503 at once, and worked again when it was back. `/healthz` gave 200 meanwhile.
+- 19,800 reads of a show and a system while they were being replaced. None mixed two versions. Of two curators who would have made a loop between them, just one was refused, in each of 100 races.
+- Replacing a curator's token while 300 writes at once were using it. That took under a second, and other callers weren't held up.
+- The largest replies, with names that are long once they're escaped: a check of 8,200 stretches was 7 MB, and took 0.6 s. The largest show and spacecraft were accepted as indented JSON, and repeats got the same replies.
+- Deleting a body or a whole system beside another system's million cues, and a family of 999 just after the million cues that named it had been deleted. Each took under half a second.
+- Misspelled, repeated and null fields, broken JSON, a number with 900,000 digits, and odd paths and ids.
