@@ -1,8 +1,10 @@
 import keys
 import server/scenarios { Reply }
 import ./fixtures {
-  add_blinker, add_readme_system, held, near_eclipse, stretches_at, add_system, admin, body_json,
-  cue_json, earth_id, epoch, moon_id, orbit_json, probe_id, show_json, sun_id, with_server, zoomed,
+  TestSystem, add_blinker, add_observatory_system, add_readme_system, at, daily_orbit, held,
+  near_eclipse, observatory_id, observatory_json, stretches_at, add_system, admin, body_json,
+  cue_json, earth_id, epoch, moon_id, orbit_json, probe_id, show_json, sun_id, transfer_json,
+  with_server, zoomed,
 }
 
 with scenarios, Keys, keys.KeyChecks = fixtures.server_keys()
@@ -127,5 +129,35 @@ test "a cue's stretches are never cut short" {
     report = admin().get("/shows/1/check")
     expect report.int_at("cues.0.stretches.size") == 7201
     expect report.text_at("cues.0.stretches.7200.first") == "2030-01-01T02:00:00.000Z"
+  })
+}
+
+fn add_noon_show(sol: TestSystem) -> Text {
+  "/shows/{sol.add_show([held(cue_json("00:00:00", observatory_id, sun_id), "7200")])}"
+}
+
+test "from the Earth's surface, the noon Sun stays clear" {
+  with_server(() => {
+    report = admin().get("{add_noon_show(add_observatory_system())}/check")
+    expect report.int_at("cues.0.stretches.size") == 1 and report.json_at("passes") == "true"
+  })
+}
+
+test "from a meter under the surface, the Earth hides the Sun until a transfer up to it" {
+  with_server(() => {
+    sol = add_observatory_system()
+    check = "{add_noon_show(sol)}/check"
+
+    expect sol.replace(observatory_id, observatory_json("6370.999")).status() == 200
+    report = admin().get(check)
+    expect report.json_at("passes") == "false"
+    expect stretches_at(report, "cues.0.stretches") == ["00:00:00 to 02:00:00 behind Earth"]
+    view = admin().get("{sol.path()}/view?from={observatory_id}&at={at("00:00:06")}")
+    expect view.json_at("bodies.1.size_degrees") == "360"
+
+    ascent = transfer_json("00:01:00", daily_orbit("6371"))
+    expect sol.replace(observatory_id, observatory_json("6370.999", [ascent])).status() == 200
+    expect stretches_at(admin().get(check), "cues.0.stretches")
+      == ["00:00:00 to 00:00:59 behind Earth", "00:01:00 to 02:00:00"]
   })
 }

@@ -112,15 +112,20 @@ pub const earth_id = 2
 pub const moon_id = 3
 pub const probe_id = 4
 
-pub fn add_readme_system() -> TestSystem {
+fn add_sun_and_earth() -> TestSystem {
   center = `{"name":"Sun","radius_km":696000}`
   added =
     admin().post("/systems", "\{\"name\":\"Sol\",\"epoch\":\"{epoch}\",\"central_body\":{center}}")
   sol = TestSystem { id: added.int_at("id"), sun: added.int_at("bodies.0.id") }
 
   year = `{"parent_id":1,"radius_km":149600000,"period_seconds":31558150}`
-  month = `{"parent_id":2,"radius_km":363300,"period_seconds":2360592,"angle_degrees":180}`
   _ = sol.add(body_json("Earth", "planet", 6371, year))
+  sol
+}
+
+pub fn add_readme_system() -> TestSystem {
+  sol = add_sun_and_earth()
+  month = `{"parent_id":2,"radius_km":363300,"period_seconds":2360592,"angle_degrees":180}`
   _ = sol.add(body_json("Moon", "moon", 1737, month))
   expect probe_id == sol.add("""
     \{"name":"Probe","kind":"spacecraft","radius_km":0.002,
@@ -148,4 +153,27 @@ pub fn stretches_at(reply: Reply, path: Str) -> List<Text> {
     if reply.json_at("{path}.{i}.is_too_small") != "false" { words += " too small" }
     words
   })
+}
+
+// ## An observatory on the Earth
+// This system has the README's Sun and Earth, and has to be the first too.
+
+pub const observatory_id = 3
+
+// It goes round the Earth in a day, starting with the Sun overhead.
+pub fn daily_orbit(km: Str) -> Text {
+  "\{\"parent_id\":2,\"radius_km\":{km},\"period_seconds\":86400,\"angle_degrees\":180}"
+}
+
+pub fn observatory_json(orbit_km: Str, transfers: [Text] = []) -> Text {
+  """
+    \{"name":"Observatory","kind":"spacecraft","radius_km":0.01,
+    "orbit":{daily_orbit(orbit_km)},"transfers":[{transfers.join(",")}]}
+    """
+}
+
+pub fn add_observatory_system() -> TestSystem {
+  sol = add_sun_and_earth()
+  expect sol.add(observatory_json("6371")) == observatory_id
+  sol
 }

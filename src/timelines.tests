@@ -1,8 +1,9 @@
 import keys
 import server/scenarios { Reply, anonymous }
 import ./fixtures {
-  add_account, add_blinker, add_readme_system, add_system, admin, at, earth_id, epoch, moon_id,
-  near_eclipse, probe_id, stretches_at, sun_id, with_server,
+  add_account, add_blinker, add_observatory_system, add_readme_system, add_system, admin, at,
+  earth_id, epoch, moon_id, near_eclipse, observatory_id, probe_id, stretches_at, sun_id,
+  with_server,
 }
 
 with scenarios, Keys, keys.KeyChecks = fixtures.server_keys()
@@ -58,6 +59,16 @@ test "a timeline goes by its least size, and by a transfer from its very moment"
     zoomed = timeline(moon_id, probe_id, start, end, "&min_size_degrees=0.0001")
     expect stretches_at(zoomed, "stretches")
       == ["23:59:58 to 23:59:59 too small", "00:00:00 to 00:00:02"]
+  })
+}
+
+test "from the Earth's surface, the Sun sets and rises once in a day" {
+  with_server(() => {
+    _ = add_observatory_system()
+    day = timeline(observatory_id, sun_id, epoch, "2030-01-02T00:00:00Z", "&step_seconds=60")
+    expect day.int_at("stretches.size") == 3
+    expect stretches_at(day, "stretches")
+      == ["00:00:00 to 06:02:00", "06:03:00 to 18:01:00 behind Earth", "18:02:00 to 00:00:00"]
   })
 }
 

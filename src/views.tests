@@ -1,7 +1,8 @@
 import keys
 import server/scenarios { Reply }
 import ./fixtures {
-  TestSystem, add_system, admin, at, body_json, orbit_json, transfer_json, with_server,
+  TestSystem, add_observatory_system, add_system, admin, at, body_json, observatory_id, orbit_json,
+  transfer_json, with_server,
 }
 
 with scenarios, Keys, keys.KeyChecks = fixtures.server_keys()
@@ -85,6 +86,14 @@ test "from a radius above it, Mars is just 60 degrees across, and so isn't too s
     seen = view(sol, ship, "00:00:00", "&min_size_degrees=60")
     expect seen.json_at("bodies.1.is_too_small") == "false"
     expect seen.json_at("bodies.1.size_degrees") == "60"
+  })
+}
+
+test "from its surface, the Earth is about 180 degrees across, and doesn't hide the noon Sun" {
+  with_server(() => {
+    seen = view(add_observatory_system(), observatory_id, "00:00:06")
+    expect seen.json_at("bodies.0.hidden_by") == "null"
+    expect seen.json_at("bodies.1.size_degrees").to_float() is some(size) and 179.9 <= size <= 180.0
   })
 }
 
