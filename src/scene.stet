@@ -13,6 +13,7 @@ pub fn Scene.of(sky: Sky, at: Moment) -> Scene {
   claim every i, body in sky.bodies { result.globes[i].radius == body.radius.units }
   claim result.globes[center].center == Point { x: 0, y: 0 }
   claim every body in 1..sky.bodies.size { is_on_orbit(sky.bodies, result.globes, body, at) }
+  claim every body in 1..sky.bodies.size { stays_above_ground(sky.bodies, result.globes, body, at) }
 
   order = sky.outward_order(at)
   var globes =
@@ -36,6 +37,17 @@ pub spec fn is_on_orbit(bodies: [Body], globes: [Globe], body: Int, at: Moment) 
   parent = globes.get(current.parent) else return false
   globes[body].center.x == parent.center.x + current.offset_at(at).x
     and globes[body].center.y == parent.center.y + current.offset_at(at).y
+}
+
+// If the body's current orbit is at least as wide as its parent's radius, its center isn't inside
+// that parent.
+spec fn stays_above_ground(bodies: [Body], globes: [Globe], body: Int, at: Moment) -> Bool {
+  if not 0 <= body < min(bodies.size, globes.size) { return false }
+  course = bodies[body].course else return false
+  current = course.orbit_at(at)
+  parent = globes.get(current.parent) else return false
+  (x, y) = (parent.center.x - globes[body].center.x, parent.center.y - globes[body].center.y)
+  current.radius.units < parent.radius or x * x + y * y >= parent.radius * parent.radius
 }
 
 // The smallest apparent size that an audience can make out.

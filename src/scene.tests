@@ -41,6 +41,26 @@ test "a probe is placed by three orbits, and after its transfer by one" {
   expect solar_system(1000).globes[probe].center == Point { x: 0, y: 1_000_000_000 }
 }
 
+// Looks from a craft on this orbit at its parent, which is the central body.
+fn parent_size(parent_radius: Radius, path: Orbit, at: Moment) -> F64 {
+  craft = Body { radius: 0.001, course: Course { first: Orbit { ..path, parent: 0 } } }
+  Scene.of(Sky.of([Body { radius: parent_radius }, craft]), at).look(1, 0, 0).size
+}
+
+test "a viewpoint on its parent's surface is outside it, and one a meter lower is inside" (
+  path: Orbit,
+  at: Moment,
+) {
+  // It's under a meter above the ground.
+  meters = F64(path.radius.units)
+  least = 2.0 * meters.atan2((2.0 * meters + 1.0).sqrt()).to_degrees()
+  expect least <= parent_size(path.radius, path, at) <= 180.0
+
+  if Radius.of(path.radius + 0.001) is some(larger) {
+    expect parent_size(larger, path, at) == 360.0
+  }
+}
+
 test "a target of just the least size can be seen" {
   scene = Scene { globes: [globe(0, 1), globe(10, 10)] }
   expect scene.look(0, 1, 180).is_visible()
