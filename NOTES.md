@@ -17,6 +17,7 @@
 10. Stretches have every judged moment exactly once, and never disagree with the view at that moment.
 11. A family is deleted whole or not at all.
 12. Every body outside a deleted family is still there afterwards, and is where it would have been, at every moment.
+13. A viewpoint on or above its parent's surface is never inside that parent, in a view, a timeline or a check.
 
 ## Other rules
 **Orbits**
@@ -26,10 +27,12 @@
 - Only spacecraft have transfers, and no two of a craft's are at the same moment. Otherwise a kind is just a label, so a moon may circle anything, even a spacecraft.
 - A change is refused if it would make a loop of parents at any moment, past or future.
 - Each link of a chain is rounded to the meter. On orbits near the widest allowed, it can be out by a few meters.
+- A body is on or above its parent's surface if its current orbit is at least as wide as that parent's radius. Where rounding would sink it into the parent, it's lifted by a meter. On a narrower orbit it's inside.
 
 **Seeing**
 - Bodies are spheres. The eye is at the center of the viewpoint's body, which doesn't block the view, and distances are from center to center.
 - A body is nearer than a target if its center is, or its edge. So from a low orbit, a planet can hide a craft that's nearer than the planet's own center.
+- From its surface, a parent is about 180 degrees across, and hides what's wholly below the horizon. Rounding may decide the seconds around a rising or a setting, and other exact ties.
 - An apparent size is from edge to edge. A target of exactly the least size can be seen, and one that's exactly covered can't.
 - A target that's only covered by several bodies together isn't hidden. Light and shadow play no part.
 - If several bodies each hide a target, the one in front is named. Among bodies that overlap, that's the one with the nearest edge, and never one that's buried in another. A target can be both hidden and too small.

@@ -111,13 +111,16 @@ NOTES.md has the finer rules, and the quotas.
 
 These hold for every input, in each call that returns.
 
-They're about the places that the program works out, which are rounded to the meter, and not about the exact circles that were entered. **So rounding can decide a tie.** A viewpoint that's exactly on a planet's surface often counts as inside it, and then the planet hides everything. A target that's exactly covered, or of exactly the least size, can pass at one second and fail at the next. REVIEWS.md has examples.
+They're about the places that the program works out, which are rounded to the meter, and not about the exact circles that were entered. **So rounding can decide a tie.** A target that's exactly covered, or of exactly the least size, can pass at one second and fail at the next.
+
+**Rounding can also decide the seconds around a rising or a setting.** A viewpoint on its parent's surface may be up to a meter above it, which lowers the horizon. That's by up to 0.03 degrees on the Earth, or about 8 seconds of a sunset. It's more on a smaller body, and up to 2.6 degrees on one whose radius is 1 km.
 
 - **In any sky that's accepted, every body has exactly one chain of parents to the central body, at every moment.** A sky is only refused for a loop if some body really has no chain at the moment that's named. The chain that's reported for a body is that chain.
 - **No route can skip the check for loops.** A route can only get at a system's bodies or orbits, to write them, in `catalog.change` or to delete the whole system, and only once it has locked that system. After each change the system is read back and checked, and if that fails the transaction is made to fail. The proof knows which functions are called, and not what their SQL does. It doesn't cover a new way to those tables that's added to src/access.stet.
 - **The sky is the one that's stored.** Each body has the size, the first orbit and the transfers that are in the rows which were read, and each orbit is around the body that its row names.
 - **The bodies that are picked for deletion are just the body's family,** each once. **No body that stays ever circles one of them,** on its first orbit or after any transfer. Cues aside, a family is only refused if it's the central body's, or a craft from outside transfers to one of its bodies. The rest is only tested: that no other write slips in after the family is picked, that a cue which names one of them is found, and that just those bodies are deleted and listed.
 - **Every body is at its parent's place plus its current orbit's offset,** and the current orbit is the latest to have begun. Working out that offset, from the orbit's radius, period, angle and direction, is only tested.
+- **A viewpoint whose current orbit is at least as wide as its parent's radius is never inside that parent,** in a view, a timeline or a check. That it's within a meter of the surface when the two are equal, and inside on a narrower orbit, is only tested.
 - **A distance is the length of the line between two bodies' places, to the nearest meter,** and is the same from either end.
 - **A cue fails if a nearer body covers its target,** at any second of its hold and whatever its zoom. A show passes just when all of its cues do. A check is of the show that was asked for, in its own system, and has each cue at its own moment.
 - **A cue passes just when its target is large enough and isn't hidden, at each second of its hold.** Large enough is at least the cue's own least size, or else the show's. A third body hides the target if it's nearer and covers it, if the target is wholly inside it, or if the viewpoint's center is inside it. The viewpoint's own body hides nothing. Working out an apparent size is only tested.

@@ -48,6 +48,35 @@ pub fn Orbit.offset_at(self, at: Moment) -> Point {
   Point { x: nearest(meters * radians.cos()), y: nearest(meters * radians.sin()) }
 }
 
+// Like `offset_at`, for a parent whose radius is `ground` meters. If rounding would sink the body
+// into a parent that its orbit is clear of, it's lifted back out, which takes a meter.
+pub fn Orbit.offset_above(self, ground: Int, at: Moment) -> Point {
+  claim if @radius.units >= ground { is_outside(result, ground) }
+
+  // Nothing else is moved.
+  spec rounded = @offset_at(at)
+  claim if @radius.units < ground or is_outside(rounded, ground) { result == rounded }
+
+  var offset = @offset_at(at)
+  if @radius.units < ground { return offset }
+  while offset.is_nearer_than(ground) { offset = offset.one_further_out() }
+
+  offset
+}
+
+spec fn is_outside(offset: Point, ground: Int) -> Bool {
+  offset.x * offset.x + offset.y * offset.y >= ground * ground
+}
+
+fn Point.is_nearer_than(self, meters: Int) -> Bool {
+  i128(@x) * @x + i128(@y) * @y < i128(meters) * meters
+}
+
+fn Point.one_further_out(self) -> Point {
+  if @x.abs() > @y.abs() { return Point { x: @x + @x.sign(), y: @y } }
+  Point { x: @x, y: if @y < 0 { @y - 1 } else { @y + 1 } }
+}
+
 fn nearest(meters: F64) -> Int {
   meters.round().to_int() else panic("an offset is no longer than its orbit's radius")
 }

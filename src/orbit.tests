@@ -28,6 +28,11 @@ test "a body stays on its circle, to within rounding" (orbit: Orbit, at: Moment)
   expect (F64(offset.x).hypot(F64(offset.y)) - F64(orbit.radius.units)).abs() <= 1.0
 }
 
+test "a body that's lifted out of its parent moves by a meter at most" (orbit: Orbit, at: Moment) {
+  lift = orbit.offset_above(orbit.radius.units, at).minus(orbit.offset_at(at))
+  expect lift.x.abs() + lift.y.abs() <= 1
+}
+
 test "a transfer begins at its very moment" {
   course = Course { first: small(1), transfers: [small(2, since: -10), small(3, since: 20)] }
   expect course.orbit_at(second(-10) - 1us).parent == 1

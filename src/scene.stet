@@ -20,10 +20,12 @@ pub fn Scene.of(sky: Sky, at: Moment) -> Scene {
     sky.bodies.map(body => Globe { center: Point { x: 0, y: 0 }, radius: body.radius.units })
   for done, body in order {
     invariant every placed in order[..done] { is_on_orbit(sky.bodies, globes, placed, at) }
+    invariant every placed in order[..done] { stays_above_ground(sky.bodies, globes, placed, at) }
 
     course = sky.bodies[body].course else panic("only the central body has no course")
     current = course.orbit_at(at)
-    globes[body].center = globes[current.parent].center.plus(current.offset_at(at))
+    parent = globes[current.parent]
+    globes[body].center = parent.center.plus(current.offset_above(parent.radius, at))
   }
 
   Scene { globes }
@@ -35,8 +37,9 @@ pub spec fn is_on_orbit(bodies: [Body], globes: [Globe], body: Int, at: Moment) 
   course = bodies[body].course else return false
   current = course.orbit_at(at)
   parent = globes.get(current.parent) else return false
-  globes[body].center.x == parent.center.x + current.offset_at(at).x
-    and globes[body].center.y == parent.center.y + current.offset_at(at).y
+  offset = current.offset_above(parent.radius, at)
+  globes[body].center.x == parent.center.x + offset.x
+    and globes[body].center.y == parent.center.y + offset.y
 }
 
 // If the body's current orbit is at least as wide as its parent's radius, its center isn't inside

@@ -277,10 +277,34 @@ def try_system(name):
     return path, bodies
 
 
+def try_surface(name):
+    """A lander's parent hides what's wholly below its horizon, and nothing else."""
+    km = random.randint(1, 10**4)
+    system = ok("POST", "/systems", {"name": name, "epoch": stamp(0), "central_body": {"name": "Ground", "radius_km": km}})
+    path, ground = f"/systems/{system['id']}", system["bodies"][0]["id"]
+    lander, star = [{**random_craft(each, [ground]), "transfers": []} for each in ["Lander", "Star"]]
+    lander["orbit"]["radius_km"], star["orbit"]["radius_km"] = km, 10**7
+    eye, target = [ok("POST", f"{path}/bodies", body)["id"] for body in [lander, star]]
+    bodies = {ground: {"kind": "central"}, eye: lander, target: star}
+
+    # Rounding may put the eye a meter up, which lowers the horizon and tilts it.
+    rounding = math.acos(km / (km + 0.001)) + 0.002 / km
+    for second in range(30):
+        up = place(bodies, eye, second)
+        toward = place(bodies, target, second) - up
+        height = math.pi / 2 - abs(cmath.phase(toward / up)) + half_angle(toward, star["radius_km"])
+        if abs(height) > rounding:
+            seen = ok("GET", f"{path}/view?from={eye}&at={stamp(second)}")["bodies"][1]
+            assert seen["hidden_by"] == ({"id": ground, "name": "Ground"} if height < 0 else None), (seen, height)
+            tally["below the horizon" if height < 0 else "above the horizon"] += 1
+
+
 random.seed(1)
 with running():
     for path, bodies in [try_system(f"System {number}") for number in range(30)]:
         try_families(path, bodies)
+    for number in range(20):
+        try_surface(f"Surface {number}")
 
 print(dict(tally))
-assert len(tally) == 12 and min(tally.values()) >= 20, "some outcome was hardly tried"
+assert len(tally) == 14 and min(tally.values()) >= 20, "some outcome was hardly tried"
