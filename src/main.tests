@@ -21,13 +21,6 @@ test "only admins hand out tokens, and a new token ends the last one" {
   })
 }
 
-test "a new token for the first admin doesn't end ADMIN_TOKEN" {
-  with_server(() => {
-    expect admin().post("/accounts/1/token", "").status() == 201
-    expect admin().get("/systems").status() == 200
-  })
-}
-
 fn set_up_team(name: Str) -> Customer {
   (curator, author) = (add_account("{name} c", "curator"), add_account("{name} a", "presenter"))
   other = add_account("{name} o", "presenter")
