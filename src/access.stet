@@ -21,6 +21,8 @@ pub Role is Row
 
 // An account, and the token that it signed in with. ADMIN_TOKEN isn't stored, and has no hash.
 pub type Bearer { account_id: Int, token_hash: [u8; 32]? }
+  // Each account has just one way in, so replacing that shuts out whoever had it.
+  claim (@account_id == first_admin_id) == (@token_hash is none)
 
 // A handler's first parameter is one of these. Each also lets in the roles above it. A Presenter
 // only reads. The others can reach rows to write, and hold their token until the commit.
@@ -67,7 +69,8 @@ fn hold_token(caller: Presenter, edit tx: Tx) {
 }
 
 // The first migration adds this account.
-const first_admin = Bearer { account_id: 1, token_hash: none }
+pub const first_admin_id = 1
+const first_admin = Bearer { account_id: first_admin_id, token_hash: none }
 
 data TokenOwner is Row { id: Int, role: Role }
 
