@@ -54,7 +54,7 @@
 - A family can't be deleted while a body outside it ever circles one of its bodies, in the past or the future, or a cue names one. The refusal names one such body or show.
 - A repeat of a family's deletion under the same idempotency key gets the first reply, with the names of the bodies that went.
 - An account's writes take turns. A new token waits for those that are ahead of it, and the rest get 401.
-- `ADMIN_TOKEN` signs in as account 1 for as long as it's set, even if that account is given a new token.
+- Account 1 signs in with `ADMIN_TOKEN` alone. A token that an earlier build gave it gets 401.
 - Accounts can't be listed, demoted or removed. Access is ended by replacing a token.
 - Everyone with an account can read every system and show. A show stays in its system, and keeps its author.
 - A cue's target can't be its viewpoint. Cues keep the order they're given in, and their times needn't rise.

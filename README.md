@@ -83,7 +83,7 @@ Each needs a bearer token. The roles are `presenter`, `curator` and `admin`, and
 | Route | Who | What it does |
 |-|-|-|
 | `POST /accounts` | admin | Adds an account, from a `name` and a `role` |
-| `POST /accounts/:id/token` | admin | Gives it a new token, which ends its last one |
+| `POST /accounts/:id/token` | admin | Gives it a new token, which ends its last one. For account 1 it's a 409 `fixed_token` |
 | `GET /systems`, `GET /systems/:id` | presenter | Lists systems, or shows one with all of its bodies |
 | `POST /systems` | curator | Adds a system and its central body |
 | `PUT`, `DELETE /systems/:id` | curator | Sets its `name` and `epoch`, or deletes it with its bodies |
@@ -129,6 +129,7 @@ They're about the places that the program works out, which are rounded to the me
 - **The body that's blamed is the one in front.** It hides the target, and isn't buried in another that does. Of those, it has the nearest edge. A body with a further edge never blocks the view of one with a nearer edge, except where the two overlap.
 - **A view reports on every other body once.** It and a check give each target's own direction, distance, size and hider.
 - "Covers" is an exact formula in whole meters. It's proved that the line to a covered target's middle is blocked, and that a body covers whatever is dead in line and looks no larger. Beyond that, the formula is only tested, against tracing rays.
+- **Account 1 never signs in with a stored token,** and no other account signs in without one. Looking a token up, and comparing one with `ADMIN_TOKEN`, are only tested.
 
 ## What's only tested, or checked as it runs
 

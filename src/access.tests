@@ -49,9 +49,10 @@ fn every_write() -> [Call; write_routes] {
   venus = body_json("Venus", "planet", 5, orbit_json(sol.sun))
   mars = "{sol.path()}/bodies/{sol.add(venus.replace("Venus", "Mars"))}"
   show = "/shows/{sol.add_show([])}"
+  _ = add_account("pat", "presenter")
   [
     ada.new_request("POST", "/accounts", `{"name":"eve","role":"admin"}`),
-    ada.new_request("POST", "/accounts/1/token", ""),
+    ada.new_request("POST", "/accounts/3/token", ""),
     ada.new_request("POST", "/systems", system_json("New")),
     ada.new_request("PUT", sol.path(), "\{\"name\":\"Home\",\"epoch\":\"{epoch}\"}"),
     ada.new_request("DELETE", empty.path(), ""),
@@ -82,7 +83,7 @@ test "no write that's under way is saved after its token's replacement has been 
       () => hold([
         "lock table system, body, show in share mode",
         "alter sequence account_id_seq increment 1",
-        "select from account where id = 1 for no key update",
+        "select from account where id = 3 for no key update",
       ]),
       () => {
         wait(500ms)
