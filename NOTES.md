@@ -55,7 +55,7 @@
 - A repeat of a family's deletion under the same idempotency key gets the first reply, with the names of the bodies that went.
 - An account's writes take turns. A new token waits for those that are ahead of it, and the rest get 401.
 - Account 1 signs in with `ADMIN_TOKEN` alone. A token that an earlier build gave it gets 401.
-- Accounts can't be listed, demoted or removed. Access is ended by replacing a token.
+- Accounts can't be demoted or removed. Access is ended by replacing a token.
 - Everyone with an account can read every system and show. A show stays in its system, and keeps its author.
 - A cue's target can't be its viewpoint. Cues keep the order they're given in, and their times needn't rise.
 - A show that fails its check can still be saved, and one with no cues passes. A check goes by the sky as it is when it's asked for.

@@ -82,6 +82,7 @@ Each needs a bearer token. The roles are `presenter`, `curator` and `admin`, and
 
 | Route | Who | What it does |
 |-|-|-|
+| `GET /accounts` | admin | Lists each account's `id`, `name` and `role`, by rising id |
 | `POST /accounts` | admin | Adds an account, from a `name` and a `role` |
 | `POST /accounts/:id/token` | admin | Gives it a new token, which ends its last one. For account 1 it's a 409 `fixed_token` |
 | `GET /systems`, `GET /systems/:id` | presenter | Lists systems, or shows one with all of its bodies |

@@ -24,9 +24,10 @@ pub type Bearer { account_id: Int, token_hash: [u8; 32]? }
   // Each account has just one way in, so replacing that shuts out whoever had it.
   claim (@account_id == first_admin_id) == (@token_hash is none)
 
-// A handler's first parameter is one of these. Each also lets in the roles above it. A Presenter
-// only reads. The others can reach rows to write, and hold their token until the commit.
+// A handler's first parameter is one of these. Each also lets in the roles above it. The first two
+// only read. The others can reach rows to write, and hold their token until the commit.
 pub type Presenter = SignedIn<Bearer>
+pub type ReadingAdmin = Staff<Bearer>
 pub type Author = Writer<0>
 pub type Curator = Writer<1>
 pub check Admin { staff: Staff<Bearer> }
@@ -108,7 +109,11 @@ Accounts is tables.OfMember {
   member_column = "id"
 }
 
-pub fn accounts(admin: Admin) -> sql.Writable<Accounts, sql.Everyone> {
+pub fn accounts(admin: ReadingAdmin) -> sql.Rows<Accounts> {
+  Accounts.whole().for_staff(admin).read_only()
+}
+
+pub fn accounts_to_edit(admin: Admin) -> sql.Writable<Accounts, sql.Everyone> {
   Accounts.whole().for_staff(admin.staff)
 }
 

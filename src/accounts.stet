@@ -1,20 +1,31 @@
-// Admins add accounts, and hand out their tokens.
+// Admins list and add accounts, and hand out their tokens.
 import error
 import json { Json }
 import sql { Row }
 import server/auth
-import server/db { Tx }
+import server/db { Page, Tx }
 import server/http { Created }
+import server/owned
 import server/row
 import server/verbs { Verbs }
-import ./access { Admin, Bearer, Role }
+import ./access { Admin, Bearer, ReadingAdmin, Role }
 import ./entry { Name }
 
 pub fn add_routes(edit router: http.Router<Bearer>) {
+  router.read("GET /accounts", list_accounts)
   router.change("POST /accounts", add_account)
 
   // A token is never stored, so a retry can't be sent the same one. It gets a new one.
   router.change("POST /accounts/:id/token", replace_token, key: :ignored)
+}
+
+data Account is Json, Row { id: Int, name: Text, role: Role }
+
+fn list_accounts(admin: ReadingAdmin, paging: owned.Wanted<100>) -> Page<Account> {
+  accounts = access.accounts(admin)
+  db.page<Account>(accounts, "id", paging.page()) catch error.Error { status: 400, .. } {
+    fail entry.bad_page()
+  }
 }
 
 data NewAccount is Json { name: Name, role: Role }
@@ -22,7 +33,7 @@ data Added is Json, Row { id: Int }
 
 fn add_account(admin: Admin, edit tx: Tx, new: NewAccount) -> Created<Added> {
   Created(row.required(tx.execute_one<Added>("""
-    insert into {access.accounts(admin)} (name, role) values ({new.name}, {new.role})
+    insert into {access.accounts_to_edit(admin)} (name, role) values ({new.name}, {new.role})
     returning *
     """)))
 }
@@ -37,6 +48,8 @@ fn replace_token(admin: Admin, edit tx: Tx, id: Int) -> http.Response {
   }
 
   token = auth.new_token()
-  tx.must_change("update {access.accounts(admin)} set token_hash = {token.hash} where id = {id}")
+  tx.must_change(
+    "update {access.accounts_to_edit(admin)} set token_hash = {token.hash} where id = {id}"
+  )
   http.json_with_token(201, "token", token)
 }

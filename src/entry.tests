@@ -89,8 +89,8 @@ test "every route refuses a name that's empty, too long or has a NUL, and names 
 test "a list goes on from a page's next, and names the field if it's given anything else" {
   with_server(() => {
     (sol, _) = (add_system(), add_system("Other"))
-    _ = (sol.add_show([]), sol.add_show([]))
-    for list in ["/systems", "{sol.path()}/shows"] {
+    _ = (sol.add_show([]), sol.add_show([]), fixtures.add_account("pat", "presenter"))
+    for list in ["/accounts", "/systems", "{sol.path()}/shows"] {
       next = admin().get("{list}?limit=1").text_at("next")
       expect admin().get("{list}?after={next}").int_at("items.0.id") == 2
 

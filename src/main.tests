@@ -51,10 +51,13 @@ fn set_up_team(name: Str) -> Customer {
     _ = author.get("{list}?after={author.get("{list}?limit=1").text_at("next")}")
   }
 
+  _ = admin().get("/accounts?after={admin().get("/accounts?limit=1").text_at("next")}")
+
   Customer {
     people: [curator, author, other],
     refused: [
       (curator, "/accounts/*"),
+      (author, "/accounts/*"),
       (author, "POST PUT DELETE /* except /shows/* /systems/:system_id/shows"),
     ],
     never_changes: [
