@@ -18,6 +18,7 @@
 11. A family is deleted whole or not at all.
 12. Every body outside a deleted family is still there afterwards, and is where it would have been, at every moment.
 13. A viewpoint on or above its parent's surface is never inside that parent, in a view, a timeline or a check.
+14. Once `ADMIN_TOKEN` is changed and every other listed account has a new token, no earlier token works.
 
 ## Other rules
 **Orbits**

@@ -76,6 +76,17 @@ A body's family is itself, every body whose first orbit is around it, and their 
 
 They're listed in order of id. It's a 409 `in_use`, and nothing is deleted, if the body is the central one, if a cue names any of the family, or if a spacecraft from outside the family ever transfers to one of them.
 
+## Ending a leak
+
+If a presenter's or a curator's token leaks, give that account a new one. Whoever had an admin's token may also have added accounts, or taken new tokens for others, so:
+
+1. Change `ADMIN_TOKEN`, and restart every copy of the server. That's account 1's only token. Use the new one for the rest.
+2. List the accounts, with every page of `GET /accounts`.
+3. Give each but account 1 a new token, with `POST /accounts/:id/token`.
+4. The thief may have been at work meanwhile. So check that each new token still works, and then that the list has no new account. If not, go back to step 2.
+
+No earlier token works after that. Hand out the new ones. An account can't be removed, so throw away the token of any that you don't know.
+
 ## Routes
 
 Each needs a bearer token. The roles are `presenter`, `curator` and `admin`, and each may do what those before it may.
@@ -141,7 +152,7 @@ They're about the places that the program works out, which are rounded to the me
 - The database checks each write. It keeps each parent and each cue's bodies in their own system, and each time in the years 0 to 9999, as it does the end of a hold. It allows a system only one central body, and a body only one orbit from any one moment. Each of those is tested with a bad write.
 - Directions, apparent sizes and an orbit's offset are tested, on examples and on generated values.
 - Roles are tested on every route, and so are the limits on names and times. The limits on holds, zooms and timelines are tested at their edges, and so is a show that was saved before there were holds.
-- Each route that writes is tested against the replacement of its token, both just before and just after.
+- Each route that writes is tested against the replacement of its token, both just before and just after. The steps for ending a leak are tested against a thief who's at work at the same time.
 - test/largest.py fills the quotas, and test/crowds.py times the worst ways for a whole system to hide one target. At that size, the slowest view takes under a second.
 - Deleting the largest family takes under a second in test/largest.py, and beside a million cues in slow/many_cues.py, which the gate doesn't run. But on a server that has already been asked to delete a few families, it can take ten seconds for each million cues in its system. See REVIEWS.md.
 - slow/ten_seconds.py, which the gate doesn't run, times the longest timeline and check in the slowest systems that we could make. Each takes up to about 4 s of one core, on a processor with AVX2, against a limit of ten. Several at once share the cores, and take longer.

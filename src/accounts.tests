@@ -1,6 +1,7 @@
 import keys
+import tasks
 import server/db { Schema }
-import server/scenarios { Reply, anonymous }
+import server/scenarios { Reply, TestClient, anonymous, start }
 import server/test_db
 import ./database { Migrations }
 import ./fixtures { admin, with_server, with_token }
@@ -69,5 +70,60 @@ test "accounts come in pages of 100, by rising id" {
     rest = admin().get("/accounts?after={first.text_at("next")}")
     expect ids_in(first) == List.filled_by(100, i => 1 + i)
     expect ids_in(rest) == List.filled_by(50, i => 101 + i) and not rest.contains("next")
+  })
+}
+
+// ## Ending a leak
+
+fn renew(by: TestClient, id: Int) -> TestClient? {
+  reply = by.post("/accounts/{id}/token", "")
+  if reply.status() != 201 { return none }
+  with_token("account {id}", reply.text_at("token"))
+}
+
+// Adds an admin, and asks for a token for every account, each time with the latest that he has.
+fn dig_in(edit held: List<TestClient>) {
+  _ = held[held.size - 1].post("/accounts", `{"name":"eve","role":"admin"}`)
+  for id in 1..=5 {
+    if renew(held[held.size - 1], id) is some(client) { held.push(client) }
+  }
+}
+
+// This follows the README's steps, once ADMIN_TOKEN has been changed.
+fn end_leak(owner: TestClient) {
+  loop {
+    ids = ids_in(owner.get("/accounts"))
+    renewed = ids[1..].map(id => renew(owner, id) else panic("only account 1 is refused"))
+    if renewed.all(client => client.get("/systems").status() == 200)
+        and ids_in(owner.get("/accounts")) == ids {
+      return
+    }
+  }
+}
+
+test "the README's steps end a leak, even while the thief is adding admins and taking tokens" {
+  with_server(() => {
+    var held: List<TestClient> = [fixtures.add_account("ada", "admin"), admin()]
+    dig_in(edit held)
+    expect held.size == 4
+
+    new_token = "the admin's token after the leak"
+    Keys.put("ADMIN_TOKEN", new_token.bytes)
+    start([])
+
+    owner = with_token("owner", new_token)
+    (stolen, _) = simulate(
+      only: [],
+      () => tasks.all(
+        () => {
+          var more = copy held
+          for _ in 0..2 { dig_in(edit more) }
+          more
+        },
+        () => end_leak(owner),
+      ),
+    )
+
+    for client in stolen { expect client.get("/systems").status() == 401 }
   })
 }
