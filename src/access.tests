@@ -1,12 +1,9 @@
 import keys
 import tasks
 import server/db
-import server/scenarios { Call, wait }
+import server/scenarios { wait }
 import server/test_db
-import ./fixtures {
-  add_account, add_system, admin, body_json, epoch, orbit_json, show_json, system_json, with_server,
-  with_token,
-}
+import ./fixtures { add_account, admin, every_row, every_write, with_server, with_token, write_routes }
 
 with scenarios, Keys, keys.KeyChecks = fixtures.server_keys()
 
@@ -39,39 +36,6 @@ test "a stolen token can't outlast its replacement by renewing itself just after
     expect renewed.status() == 401
     expect with_token("owner", replaced.text_at("token")).get("/systems").status() == 200
   })
-}
-
-const write_routes = 12
-
-// A request that works, from account 2, for each route that writes.
-fn every_write() -> [Call; write_routes] {
-  (ada, sol, empty) = (add_account("ada", "admin"), add_system(), add_system("Empty"))
-  venus = body_json("Venus", "planet", 5, orbit_json(sol.sun))
-  mars = "{sol.path()}/bodies/{sol.add(venus.replace("Venus", "Mars"))}"
-  show = "/shows/{sol.add_show([])}"
-  _ = add_account("pat", "presenter")
-  [
-    ada.new_request("POST", "/accounts", `{"name":"eve","role":"admin"}`),
-    ada.new_request("POST", "/accounts/3/token", ""),
-    ada.new_request("POST", "/systems", system_json("New")),
-    ada.new_request("PUT", sol.path(), "\{\"name\":\"Home\",\"epoch\":\"{epoch}\"}"),
-    ada.new_request("DELETE", empty.path(), ""),
-    ada.new_request("POST", "{sol.path()}/bodies", venus),
-    ada.new_request("PUT", mars, venus),
-    ada.new_request("DELETE", mars, ""),
-    ada.new_request("DELETE", "{mars}/family", ""),
-    ada.new_request("POST", "{sol.path()}/shows", show_json("New", [])),
-    ada.new_request("PUT", show, show_json("New", [])),
-    ada.new_request("DELETE", show, ""),
-  ]
-}
-
-fn every_row() -> List<List<Text?>> {
-  test_db.rows("""
-    select account::text from account union all select system::text from system
-    union all select body::text from body union all select orbit::text from orbit
-    union all select show::text from show union all select cue::text from cue order by 1
-    """)
 }
 
 test "no write that's under way is saved after its token's replacement has been answered" {

@@ -3,7 +3,7 @@
 import json
 import keys { FakeKeys }
 import server/db { Schema }
-import server/scenarios { Reply, TestClient, as_user }
+import server/scenarios { Call, Reply, TestClient, as_user }
 import server/test_db
 import ./database
 import ./main
@@ -102,6 +102,39 @@ pub fn add_blinker() {
     orbit = "\{\"parent_id\":1,\"radius_km\":{km},\"period_seconds\":{period}}"
     expect admin().post("/systems/1/bodies", body_json(name, "planet", 1, orbit)).status() == 201
   }
+}
+
+pub const write_routes = 12
+
+// A request that works, from account 2, for each route that writes.
+pub fn every_write() -> [Call; write_routes] {
+  (ada, sol, empty) = (add_account("ada", "admin"), add_system(), add_system("Empty"))
+  venus = body_json("Venus", "planet", 5, orbit_json(sol.sun))
+  mars = "{sol.path()}/bodies/{sol.add(venus.replace("Venus", "Mars"))}"
+  show = "/shows/{sol.add_show([])}"
+  _ = add_account("pat", "presenter")
+  [
+    ada.new_request("POST", "/accounts", `{"name":"eve","role":"admin"}`),
+    ada.new_request("POST", "/accounts/3/token", ""),
+    ada.new_request("POST", "/systems", system_json("New")),
+    ada.new_request("PUT", sol.path(), "\{\"name\":\"Home\",\"epoch\":\"{epoch}\"}"),
+    ada.new_request("DELETE", empty.path(), ""),
+    ada.new_request("POST", "{sol.path()}/bodies", venus),
+    ada.new_request("PUT", mars, venus),
+    ada.new_request("DELETE", mars, ""),
+    ada.new_request("DELETE", "{mars}/family", ""),
+    ada.new_request("POST", "{sol.path()}/shows", show_json("New", [])),
+    ada.new_request("PUT", show, show_json("New", [])),
+    ada.new_request("DELETE", show, ""),
+  ]
+}
+
+pub fn every_row() -> List<List<Text?>> {
+  test_db.rows("""
+    select account::text from account union all select system::text from system
+    union all select body::text from body union all select orbit::text from orbit
+    union all select show::text from show union all select cue::text from cue order by 1
+    """)
 }
 
 // ## The README's system

@@ -1,6 +1,9 @@
 import keys
-import server/scenarios { Reply, anonymous }
-import ./fixtures { add_observatory_system, admin, earth_id, epoch, sun_id, with_server }
+import server/scenarios { Call, Reply, anonymous }
+import ./fixtures {
+  add_observatory_system, admin, earth_id, epoch, every_row, every_write, sun_id, with_server,
+  write_routes,
+}
 
 with scenarios, Keys, keys.KeyChecks = fixtures.server_keys()
 
@@ -29,4 +32,51 @@ test "a family isn't deleted by a request that asks for a dry run" {
 
 test "the health check ignores its query" {
   with_server(() => { expect anonymous().get("/healthz?x=1").status() == 200 })
+}
+
+// This is from the README, and not from the code.
+table documented_names(route: Str) -> Str {
+  "GET /accounts" or "GET /systems" or "GET /systems/:system_id/shows" => "after limit"
+  "GET /systems/:system_id/bodies/:id/chain" => "at"
+  "GET /systems/:system_id/view"             => "from at min_size_degrees"
+  "GET /systems/:system_id/timeline"         => "from target start end step_seconds min_size_degrees"
+  else                                       => ""
+}
+
+// These are the names that any route takes, and some that are in a path or a body.
+const names: Str =
+  "after limit at from target start end step_seconds min_size_degrees id system_id title At at[]"
+
+// This finds each route by itself, including any that's added later.
+test "every route refuses just the names that it doesn't take, and a stranger first" {
+  with_server(() => {
+    _ = add_observatory_system().add_show([])
+    for (method, pattern) in scenarios.served_routes() {
+      if pattern == "/healthz" { continue }
+
+      path = scenarios.fill_in_path(pattern, ["1"])[0]
+      taken = documented_names("{method} {pattern}").words().list()
+      for name in names.words() {
+        // The last name is never taken, and the first that isn't is the one that's refused.
+        reply = admin().call(method, "{path}?{name}=1&last=1", "")
+        expect is_refused_for(reply, if taken.has(name) { "last" } else { name })
+      }
+
+      expect anonymous().call(method, "{path}?last=1", "").status() == 401
+    }
+  })
+}
+
+test "no write is saved with a name that it doesn't take, however that's spelled" {
+  route = each(0..write_routes)
+  with_server(() => {
+    write = every_write()[route]
+    before = every_row()
+    for query in ["dry_run=true", "dry_run=", "dry_run", "&dry%5Frun=%FF", "=1", "%FF%00=1"] {
+      expect Call { ..write, path: "{write.path}?{query}" }.send().status() == 400
+    }
+
+    expect every_row() == before
+    expect 200 <= Call { ..write, path: "{write.path}?" }.send().status() < 300
+  })
 }
