@@ -19,6 +19,7 @@
 12. Every body outside a deleted family is still there afterwards, and is where it would have been, at every moment.
 13. A viewpoint on or above its parent's surface is never inside that parent, in a view, a timeline or a check.
 14. Once `ADMIN_TOKEN` is changed and every other listed account has a new token, no earlier token works.
+15. A request with a query name that its route doesn't take changes nothing.
 
 ## Other rules
 **Orbits**
@@ -46,6 +47,9 @@
 - A cue's own least size replaces its show's, whether larger or smaller, throughout its hold. A cue without one follows the show's, also when that's changed.
 - Holds may overlap. A cue that was saved before there were holds has no hold and no zoom.
 - A hold that ends after the year 9999 is refused on its own field, even if it also takes the show's holds over their total.
+
+**Requests**
+- An unknown name in a query is refused after a 401 or a role's 403, and before a route looks at its ids, its body or an idempotency key. Names are compared exactly, once they're unescaped, and one without a value counts.
 
 **Keeping**
 - No other program writes to the database.

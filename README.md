@@ -112,10 +112,11 @@ Each needs a bearer token. The roles are `presenter`, `curator` and `admin`, and
 
 - Times are RFC 3339. Lengths are kilometers with up to three decimals, and angles are degrees counterclockwise from one fixed axis.
 - An orbit may also have `is_clockwise`. A view, a timeline or a show may have `min_size_degrees`, from 0 to 360, which is one arcminute by default.
-- Lists come in pages of up to 100. Pass a page's `next` as `after`.
+- Lists come in pages of up to 100. Pass a page's `next` as `after`, and a `limit` for fewer.
+- A name in a query that the route doesn't take is a 400 whose `field` is that name, and nothing changes.
 - A refusal has an `error`. A 400 names its `field`, unless the request as a whole can't be read, as when its body isn't a JSON object. A 409 has a `code`, such as `loop`, `in_use`, `name_taken` or `quota`.
 - A write that's repeated with the same `idempotency-key` header is done once, apart from making a token.
-- `GET /healthz` needs no token.
+- `GET /healthz` needs no token, and ignores its query.
 
 NOTES.md has the finer rules, and the quotas.
 
@@ -151,7 +152,7 @@ They're about the places that the program works out, which are rounded to the me
 - The database doesn't refuse a loop that another program writes. The loop check runs again for each view, timeline, chain and check, and those would then fail with 500 until a curator mended the loop. So would deleting a family, if the loop were of first orbits. A change has to leave no loop at all, so two loops that no one body can mend have to be mended in SQL.
 - The database checks each write. It keeps each parent and each cue's bodies in their own system, and each time in the years 0 to 9999, as it does the end of a hold. It allows a system only one central body, and a body only one orbit from any one moment. Each of those is tested with a bad write.
 - Directions, apparent sizes and an orbit's offset are tested, on examples and on generated values.
-- Roles are tested on every route, and so are the limits on names and times. The limits on holds, zooms and timelines are tested at their edges, and so is a show that was saved before there were holds.
+- Roles are tested on every route, and so are unknown names in a query, and the limits on names and times. The limits on holds, zooms and timelines are tested at their edges, and so is a show that was saved before there were holds.
 - Each route that writes is tested against the replacement of its token, both just before and just after. The steps for ending a leak are tested against a thief who's at work at the same time.
 - test/largest.py fills the quotas, and test/crowds.py times the worst ways for a whole system to hide one target. At that size, the slowest view takes under a second.
 - Deleting the largest family takes under a second in test/largest.py, and beside a million cues in slow/many_cues.py, which the gate doesn't run. But on a server that has already been asked to delete a few families, it can take ten seconds for each million cues in its system. See REVIEWS.md.

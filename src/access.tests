@@ -3,7 +3,9 @@ import tasks
 import server/db
 import server/scenarios { wait }
 import server/test_db
-import ./fixtures { add_account, admin, every_row, every_write, with_server, with_token, write_routes }
+import ./fixtures {
+  add_account, admin, every_row, every_write, with_server, with_token, write_routes,
+}
 
 with scenarios, Keys, keys.KeyChecks = fixtures.server_keys()
 

@@ -15,6 +15,7 @@ import ./bodies
 import ./catalog
 import ./checks
 import ./database
+import ./queries
 import ./shows
 import ./systems
 import ./timelines
@@ -76,6 +77,7 @@ fn main() {
         request => access.sign_in(request, admin_token),
         http.json_errors,
         add_routes,
+        order: queries.KnownNamesOnly {},
       )
     }
   })

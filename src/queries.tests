@@ -30,6 +30,15 @@ test "a family isn't deleted by a request that asks for a dry run" {
   })
 }
 
+test "a name may be escaped, HEAD takes what GET does, and a role is refused first" {
+  with_server(() => {
+    expect admin().get("/systems?%6Cimit=1").status() == 200
+    expect admin().call("HEAD", "/systems?limit=1", "").status() == 200
+    expect admin().call("HEAD", "/systems?size=1", "").status() == 400
+    expect fixtures.add_account("pat", "presenter").get("/accounts?size=1").status() == 403
+  })
+}
+
 test "the health check ignores its query" {
   with_server(() => { expect anonymous().get("/healthz?x=1").status() == 200 })
 }

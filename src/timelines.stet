@@ -44,7 +44,7 @@ pub fn report_on(system: Catalog, span: Span, stretch: Stretch) -> StretchReport
   }
 }
 
-data TimelineQuery is http.Query {
+pub data TimelineQuery is http.Query {
   from: Id<Bodies>,
   target: Id<Bodies>,
   start: Time,

@@ -138,7 +138,8 @@ test "a timeline needs an account, and names the field that's wrong" {
       (path(earth_id, earth_id, epoch, epoch), "target"),
       (path(earth_id, sun_id, at("00:00:00.000001"), epoch), "end"),
       (path(earth_id, sun_id, epoch, "2030-01-29T22:26:40Z"), "end"),
-      (good.replace("start", "begin"), "start"),
+      (good.replace("&start={epoch}", ""), "start"),
+      (good.replace("start", "begin"), "begin"),
       ("{good}&step_seconds=0", "step_seconds"),
       ("{good}&step_seconds=1.5", "step_seconds"),
       ("{good}&step_seconds=1000000000001", "step_seconds"),

@@ -64,7 +64,7 @@ pub fn appearance(system: Catalog, target: Size, sighting: Sighting) -> Appearan
   }
 }
 
-data ViewQuery is http.Query {
+pub data ViewQuery is http.Query {
   from: Id<Bodies>,
   at: Time,
   min_size_degrees: MinSize = scene.one_arcminute,
@@ -107,7 +107,7 @@ fn view_from(system: Catalog, eye: Size, at: Moment, min_size: MinSize) -> View 
   View { from: named(system, eye), at, bodies }
 }
 
-data ChainQuery is http.Query { at: Time }
+pub data ChainQuery is http.Query { at: Time }
 data Chain is Json { at: Moment, chain: List<Named> }
 
 fn show_chain(
