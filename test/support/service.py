@@ -9,18 +9,18 @@ import time
 TOKEN = "an-admin-token-for-scripts"
 
 
-def call(method, path, body=None):
+def call(method, path, body=None, token=TOKEN):
     """Returns the reply's status and its JSON."""
     connection = http.client.HTTPConnection("127.0.0.1", int(os.environ["PORT"]), timeout=60)
     with contextlib.closing(connection):
-        headers = {"authorization": f"Bearer {TOKEN}", "content-type": "application/json"}
+        headers = {"authorization": f"Bearer {token}", "content-type": "application/json"}
         connection.request(method, path, None if body is None else json.dumps(body), headers)
         reply = connection.getresponse()
         return reply.status, json.loads(reply.read() or "null")
 
 
-def ok(method, path, body=None):
-    status, reply = call(method, path, body)
+def ok(method, path, body=None, token=TOKEN):
+    status, reply = call(method, path, body, token)
     assert 200 <= status < 300, (method, path, status, reply)
     return reply
 
