@@ -1,0 +1,64 @@
+#!/usr/bin/env python3
+"""Checks that no write reads through other shows and their cues, whatever Postgres knows of them.
+
+Such a write gets slower as the service grows, and holds its system's lock meanwhile. This counts
+the rows that Postgres reads, so it needs far fewer than a timing would, and doesn't depend on the
+machine.
+"""
+import itertools
+import time
+
+from support.filling import add_account, add_system, analyze, fill, psql, tour
+from support.service import TOKEN, ok, running
+
+AUTHORS, SHOWS = 30, 1000  # Each of these shows has one cue.
+OWN_CUES = 20
+REPEATS = 8  # Postgres may settle on one plan for a statement once it has run five times.
+
+names = (f"System {number}" for number in itertools.count())
+
+
+def rows_read(once_gone):
+    """A session's counts are only sure to be there once it has ended."""
+    while int(psql(f"""select count(*) from pg_stat_activity
+        where datname = current_database() and usename = user and pid <> pg_backend_pid() and {once_gone}""")):
+        time.sleep(0.05)
+    return int(psql("""select
+        (select sum(seq_tup_read) from pg_stat_user_tables where relname in ('show', 'cue'))
+        + (select sum(idx_tup_read) from pg_stat_user_indexes where relname in ('show', 'cue'))"""))
+
+
+def save_shows(system):
+    presenter = add_account("presenter")
+    draft = ok("POST", f"{system.path}/shows", tour(system, 1), presenter)["id"]
+    for token in [presenter, add_account("curator"), TOKEN]:
+        for _ in range(REPEATS):
+            ok("PUT", f"/shows/{draft}", tour(system, OWN_CUES), token)
+            show = ok("POST", f"{system.path}/shows", tour(system, OWN_CUES), token)["id"]
+            ok("DELETE", f"/shows/{show}", token=token)
+
+
+def try_writes(write, is_analyzed):
+    """Unless they're analyzed, Postgres's plans and statistics are from before the shows came."""
+    with running():
+        psql("""truncate show, cue;
+            alter table show set (autovacuum_enabled = false);
+            alter table cue set (autovacuum_enabled = false)""")
+        system = add_system(next(names))
+        fill(system, authors=1, shows=2, cues=1)
+        analyze()
+        write(system)
+
+        fill(system, AUTHORS, SHOWS, cues=1)
+        if is_analyzed:
+            analyze()
+        before = rows_read(once_gone="application_name = 'psql'")
+        write(system)
+
+    count = rows_read(once_gone="true") - before
+    print(f"{write.__name__}, {'analyzed' if is_analyzed else 'not analyzed'}: {count} rows", flush=True)
+    return count
+
+
+counts = [try_writes(write, is_analyzed) for write in [save_shows] for is_analyzed in [True, False]]
+assert all(0 < count < AUTHORS * SHOWS for count in counts), counts
