@@ -186,6 +186,9 @@ Cues is tables.Shared { name = "cue" }
 
 pub fn cues(_: Presenter) -> sql.Rows<Cues> { Cues.rows().read_only() }
 
-pub fn cues_to_edit(editor: Author) -> sql.Writable<Cues, sql.Everyone> {
-  Cues.rows().restrict_to("show_id in (select id from {shows_to_edit(editor)})")
+// Just one show's, so that Postgres doesn't list every show that the editor may change.
+pub fn cues_to_edit(editor: Author, show_id: Id<Shows>) -> sql.Writable<Cues, sql.Everyone> {
+  Cues.rows().restrict_to(
+    "show_id = {show_id} and exists (select from {shows_to_edit(editor)} where id = {show_id})"
+  )
 }

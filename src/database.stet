@@ -131,5 +131,10 @@ pub Migrations is db.Schema {
     db.step("drop_cue_by_viewpoint", "drop index concurrently if exists cue_by_viewpoint")
       .ignorable(),
     db.step("drop_cue_by_target", "drop index concurrently if exists cue_by_target").ignorable(),
+    // This is for an author's quota, which would otherwise read all of a system's shows.
+    db.step(
+      "index_show_author",
+      "create index concurrently if not exists show_by_author on show (author_id, system_id)",
+    ),
   ]
 }

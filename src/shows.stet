@@ -123,7 +123,7 @@ fn replace_show(editor: Author, edit tx: Tx, id: Id<Shows>, new: NewShow) -> Sho
     update {access.shows_to_edit(editor)}
     set title = {new.title}, min_size_degrees = {new.min_size_degrees} where id = {id}
     """)
-  tx.execute("delete from {access.cues_to_edit(editor)} where show_id = {id}")
+  tx.execute("delete from {access.cues_to_edit(editor, id)}")
   insert_cues(editor, edit tx, system_id, id, new.cues)
   load(editor.caller, edit tx, id)
 }
@@ -173,5 +173,5 @@ fn insert_cues(
     rows.push(CueRow { show_id, system_id, number, cue })
   }
 
-  _ = tx.insert_all(access.cues_to_edit(editor), rows)
+  _ = tx.insert_all(access.cues_to_edit(editor, show_id), rows)
 }
