@@ -8,11 +8,11 @@ machine.
 import itertools
 import time
 
-from support.filling import add_account, add_system, analyze, fill, psql, tour
-from support.service import TOKEN, ok, running
+from support.filling import add_account, add_chain, add_system, analyze, fill, psql, tour
+from support.service import TOKEN, call, ok, running
 
 AUTHORS, SHOWS = 30, 1000  # Each of these shows has one cue.
-OWN_CUES = 20
+OWN_CUES, BODIES = 20, 20
 REPEATS = 8  # Postgres may settle on one plan for a statement once it has run five times.
 
 names = (f"System {number}" for number in itertools.count())
@@ -41,6 +41,34 @@ def save_shows(system):
             ok("DELETE", f"/shows/{show}", token=token)
 
 
+def delete_in_use(system):
+    """Each is refused at the first row of any scan, so that a scan seems to be a good plan."""
+    target = f"{system.path}/bodies/{system.target}"
+    for path in [f"{target}/family", target, system.path] * REPEATS:
+        assert call("DELETE", path)[1]["code"] == "in_use"
+
+
+def delete_families(system):
+    delete_in_use(system)
+    for size in [1] * REPEATS + [BODIES]:
+        ids = add_chain(system, size)
+        assert len(ok("DELETE", f"{system.path}/bodies/{ids[0]}/family")["deleted"]) == size
+
+
+def delete_bodies(system):
+    delete_in_use(system)
+    for id in reversed(add_chain(system, BODIES)):
+        ok("DELETE", f"{system.path}/bodies/{id}")
+
+
+def delete_systems(system):
+    delete_in_use(system)
+    for size in [1] * REPEATS + [BODIES]:
+        other = add_system(next(names))
+        add_chain(other, size)
+        ok("DELETE", other.path)
+
+
 def try_writes(write, is_analyzed):
     """Unless they're analyzed, Postgres's plans and statistics are from before the shows came."""
     with running():
@@ -63,5 +91,6 @@ def try_writes(write, is_analyzed):
     return count
 
 
-counts = [try_writes(write, is_analyzed) for write in [save_shows] for is_analyzed in [True, False]]
+WRITES = [save_shows, delete_families, delete_bodies, delete_systems]
+counts = [try_writes(write, is_analyzed) for write in WRITES for is_analyzed in [True, False]]
 assert all(0 < count < AUTHORS * SHOWS for count in counts), counts
