@@ -70,6 +70,6 @@
 - A system has up to 1,000 bodies and 2,000 transfers. A show has up to 1,000 cues, and an author up to 1,000 shows in each system.
 - A show's holds add up to 7,200 seconds at most.
 - A timeline's judged moments, times its system's bodies, are 10,000,000 at most. That counts all of them up to `end`, even if the answer would stop sooner.
-- At the quotas, every timeline, check and deletion of a family answers within ten seconds.
+- At the quotas, every timeline, check and deletion of a family answers within ten seconds, whatever was asked before.
 - Saving or replacing a show takes about a second at most, in any role, however many other shows there are.
 - Nothing limits an account's rate of requests, or how many replies are kept for a day under its idempotency keys.

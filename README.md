@@ -155,6 +155,6 @@ They're about the places that the program works out, which are rounded to the me
 - Roles are tested on every route, and so are unknown names in a query, and the limits on names and times. The limits on holds, zooms and timelines are tested at their edges, and so is a show that was saved before there were holds.
 - Each route that writes is tested against the replacement of its token, both just before and just after. The steps for ending a leak are tested against a thief who's at work at the same time.
 - test/largest.py fills the quotas, and test/crowds.py times the worst ways for a whole system to hide one target. At that size, the slowest view takes under a second.
-- Deleting the largest family takes under a second in test/largest.py, and beside a million cues in slow/many_cues.py, which the gate doesn't run. But on a server that has already been asked to delete a few families, it can take ten seconds for each million cues in its system. See REVIEWS.md.
-- test/rows_read.py counts the rows that Postgres reads, to check that no role's save goes through other shows. Beside 450,000 of them, saving or replacing 1,000 cues takes under 0.1 s in slow/many_shows.py, which the gate doesn't run.
+- test/rows_read.py counts the rows that Postgres reads, to check that neither saving a show nor deleting a body, a family or a system goes through other shows and their cues.
+- Deleting the largest family takes under a second in test/largest.py. So it does beside a million new cues in slow/many_cues.py, and beside two million after six refusals in slow/after_refusals.py. Saving or replacing 1,000 cues takes under 0.1 s beside 450,000 shows in slow/many_shows.py. The gate doesn't run slow/.
 - slow/ten_seconds.py, which the gate doesn't run, times the longest timeline and check in the slowest systems that we could make. Each takes up to about 4 s of one core, on a processor with AVX2, against a limit of ten. Several at once share the cores, and take longer.

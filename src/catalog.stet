@@ -292,6 +292,7 @@ pub fn replace_body(
 }
 
 pub fn delete_body(curator: Curator, edit tx: Tx, system_id: Id<Systems>, id: Id<Bodies>) {
+  plan_afresh(edit tx)
   _ = change(curator, edit tx, system_id, (same, before) => {
     if before.body(id).kind is :central {
       fail error.conflict("The central body only goes with its system.", code: "in_use")
@@ -301,11 +302,7 @@ pub fn delete_body(curator: Curator, edit tx: Tx, system_id: Id<Systems>, id: Id
       fail error.conflict("Body {child.id.value} circles it.", code: "in_use")
     }
 
-    if same.one<Int>("""
-      select show_id from {access.cues(curator.caller)}
-      where system_id = {system_id} and (from_id = {id} or target_id = {id}) limit 1
-      """)
-        is some(show_id) {
+    if show_naming(curator.caller, edit same, system_id, [id]) is some(show_id) {
       fail error.conflict("Show {show_id} has a cue that names it.", code: "in_use")
     }
 
@@ -332,14 +329,11 @@ pub fn delete_family(
       and head == id
   }
 
+  plan_afresh(edit tx)
   members = family.to_delete(lock(curator.caller, edit tx, system_id), id)
   ids = members.map(body => body.id)
 
-  if tx.one<Int>("""
-    select show_id from {access.cues(curator.caller)}
-    where system_id = {system_id} and (from_id = any({ids}) or target_id = any({ids})) limit 1
-    """)
-      is some(show_id) {
+  if show_naming(curator.caller, edit tx, system_id, ids) is some(show_id) {
     fail error.conflict("Show {show_id} has a cue that names one of the family.", code: "in_use")
   }
 
@@ -357,6 +351,7 @@ pub fn delete_family(
 
 // This needn't go through `change`, since it leaves no system to check.
 pub fn delete_system(curator: Curator, edit tx: Tx, system_id: Id<Systems>) {
+  plan_afresh(edit tx)
   access.lock_system(curator.caller, edit tx, system_id)
   if tx.one<Int>(
     "select id from {access.shows(curator.caller)} where system_id = {system_id} limit 1"
@@ -367,6 +362,21 @@ pub fn delete_system(curator: Curator, edit tx: Tx, system_id: Id<Systems>) {
   tx.execute("delete from {access.orbits_to_edit(curator, system_id)}")
   tx.execute("delete from {access.bodies_to_edit(curator, system_id)}")
   tx.must_change("delete from {access.systems_to_edit(curator)} where id = {system_id}")
+}
+
+// Call this before deleting bodies. Postgres may otherwise settle on a plan that suited earlier
+// requests, such as a scan that met a cue at once, and then read every cue when there's none to
+// find. That goes for its own checks of foreign keys too, which it makes for each body.
+fn plan_afresh(edit tx: Tx) { tx.execute("set local plan_cache_mode = force_custom_plan") }
+
+// Returns a show that has a cue from or to one of these bodies. Each `order by` keeps Postgres to
+// that column's index, even where its statistics say that a scan would soon meet one.
+fn show_naming(reader: Presenter, edit tx: Tx, system_id: Id<Systems>, ids: [Id<Bodies>]) -> Int? {
+  cues = access.cues(reader).where("system_id = {system_id}")
+  tx.one<Int>("select show_id from {cues} where from_id = any({ids}) order by from_id limit 1")
+    else tx.one<Int>(
+      "select show_id from {cues} where target_id = any({ids}) order by target_id limit 1"
+    )
 }
 
 // Has a system's writers take turns, so that what one checks is still true when it commits.
