@@ -1,8 +1,7 @@
 # Notes
 
 ## Open questions about the spec
-1. Should a family be deleted when a cue names one of its bodies? The ticket doesn't say, and rule 7 forbids leaving the cue. For now it's refused with 409 `in_use`, as for a single body, and no show is changed.
-2. Should a family be deleted when a spacecraft from outside it transfers to one of its bodies? The craft isn't in the family, so by rule 12 it can't be deleted or moved, and by rule 1 it needs its parent. For now that's refused with 409 `in_use` too.
+1. Is a meter's rounding good enough on the surface of a very small parent? The eye may be up to a meter above the ground. So a parent of radius 1 km is 175 to 180 degrees across, and one of 10 m is 131 to 180, and rounding decides more than a few seconds of a slow sunset there. For now that's a limit, which README.md gives.
 
 ## Rules that must always hold
 1. At any moment, every body has exactly one chain of parents to the central body.
@@ -53,10 +52,11 @@
 
 **Keeping**
 - No other program writes to the database.
+- A build from before holds ignores them, and mustn't be run on today's database.
 - A system's name is unique, and so is a body's within its system. Names and titles have 1 to 100 characters, none of them NUL, and are compared exactly.
 - The central body has the kind `central` and no orbit. It can be renamed and resized, and only goes with its system.
 - A body can't be deleted by itself while anything ever circles it or a cue names it, nor a system while it has a show.
-- A family can't be deleted while a body outside it ever circles one of its bodies, in the past or the future, or a cue names one. The refusal names one such body or show.
+- A family can't be deleted while a body outside it ever circles one of its bodies, in the past or the future, or a cue names one. That's a 409 `in_use`, which names one such body or show.
 - A repeat of a family's deletion under the same idempotency key gets the first reply, with the names of the bodies that went.
 - An account's writes take turns. A new token waits for those that are ahead of it, and the rest get 401.
 - Account 1 signs in with `ADMIN_TOKEN` alone. A token that an earlier build gave it gets 401.
@@ -70,6 +70,6 @@
 - A system has up to 1,000 bodies and 2,000 transfers. A show has up to 1,000 cues, and an author up to 1,000 shows in each system.
 - A show's holds add up to 7,200 seconds at most.
 - A timeline's judged moments, times its system's bodies, are 10,000,000 at most. That counts all of them up to `end`, even if the answer would stop sooner.
-- At the quotas, every timeline, check and deletion of a family answers within ten seconds, whatever was asked before.
+- At the quotas, every timeline, check and deletion of a family answers within ten seconds, whatever was asked before. That's for a server that isn't otherwise busy.
 - Saving or replacing a show takes about a second at most, in any role, however many other shows there are.
-- Nothing limits an account's rate of requests, or how many replies are kept for a day under its idempotency keys.
+- Nothing limits an account's share of the server, or how many replies are kept for a day under its idempotency keys.

@@ -9,7 +9,7 @@ It needs Postgres 14 or later. This builds it, and serves it at http://127.0.0.1
     export ADMIN_TOKEN=$(openssl rand -hex 16)
     stet run
 
-`stet release` builds it for production, where `DATABASE_URL` names the database. `HOST` and `PORT` say where to listen, and `HOSTS` lists the names that it answers to. Several copies can share a database.
+`stet release` builds it for production, where `DATABASE_URL` names the database. `HOST` and `PORT` say where to listen, and `HOSTS` lists the names that it answers to. Several copies can share a database. Don't run a build from before holds on today's database, since it ignores them.
 
 ## An eclipse
 
