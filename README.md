@@ -142,7 +142,7 @@ They're about the places that the program works out, which are rounded to the me
 - **The body that's blamed is the one in front.** It hides the target, and isn't buried in another that does. Of those, it has the nearest edge. A body with a further edge never blocks the view of one with a nearer edge, except where the two overlap.
 - **A view reports on every other body once.** It and a check give each target's own direction, distance, size and hider.
 - "Covers" is an exact formula in whole meters. It's proved that the line to a covered target's middle is blocked, and that a body covers whatever is dead in line and looks no larger. Beyond that, the formula is only tested, against tracing rays.
-- **Account 1 never signs in with a stored token,** and no other account signs in without one. Looking a token up, and comparing one with `ADMIN_TOKEN`, are only tested.
+- **A signed-in caller holds a stored token just when it isn't account 1.** That nothing but `ADMIN_TOKEN` is taken for account 1's, and looking up the other tokens, are only tested.
 
 ## What's only tested, or checked as it runs
 
