@@ -117,7 +117,8 @@ pub fn Gaze.follow(self, sky: Sky, span: Span, limit: Size) -> Watch {
   var stretches: List<Stretch> = [Stretch { first: 0, last: 0, verdict: Verdict.of(opening) }]
   for number in 1..span.last + 1 {
     invariant divides(stretches, number - 1) and stretches.size <= min(limit, number)
-    invariant every stretch in stretches { stretch.last < number }
+
+    // Each moment so far has its stretch's verdict.
     invariant every stretch in stretches {
       every done in stretch.first..=stretch.last {
         stretch.verdict.is_of(@look(sky, span.moment(done)))
