@@ -116,6 +116,7 @@ Each needs a bearer token. The roles are `presenter`, `curator` and `admin`, and
 - A name in a query that the route doesn't take is a 400 whose `field` is that name, and nothing changes.
 - A refusal has an `error`. A 400 names its `field`, unless the request as a whole can't be read, as when its body isn't a JSON object. A 409 has a `code`, such as `loop`, `in_use`, `name_taken` or `quota`.
 - A write that's repeated with the same `idempotency-key` header is done once, apart from making a token.
+- Nothing limits an account's share of the server, or how many replies are kept for a day under its idempotency keys.
 - `GET /healthz` needs no token, and ignores its query.
 
 NOTES.md has the finer rules, and the quotas.
@@ -126,7 +127,7 @@ These hold for every input, in each call that returns.
 
 They're about the places that the program works out, which are rounded to the meter, and not about the exact circles that were entered. **So rounding can decide a tie.** A target that's exactly covered, or of exactly the least size, can pass at one second and fail at the next.
 
-**Rounding can also decide the seconds around a rising or a setting.** A viewpoint on its parent's surface may be up to a meter above it, which lowers the horizon. That's by up to 0.03 degrees on the Earth, or about 8 seconds of a sunset. It's more on a smaller body, and up to 2.6 degrees on one whose radius is 1 km.
+**Rounding can also decide the seconds around a rising or a setting.** A viewpoint on its parent's surface may be up to a meter above it, which lowers the horizon. That's by up to 0.03 degrees on the Earth, or about 8 seconds of a sunset. It's more on a smaller body, and up to 2.6 degrees on one whose radius is 1 km. So from its surface, a parent of radius 1 km is 175 to 180 degrees across, and one of 10 m is 131 to 180.
 
 - **In any sky that's accepted, every body has exactly one chain of parents to the central body, at every moment.** A sky is only refused for a loop if some body really has no chain at the moment that's named. The chain that's reported for a body is that chain.
 - **No route can skip the check for loops.** A route can only get at a system's bodies or orbits, to write them, in `catalog.change` or to delete the whole system, and only once it has locked that system. After each change the system is read back and checked, and if that fails the transaction is made to fail. The proof knows which functions are called, and not what their SQL does. It doesn't cover a new way to those tables that's added to src/access.stet.
