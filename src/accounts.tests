@@ -4,7 +4,7 @@ import server/db { Schema }
 import server/scenarios { Reply, TestClient, anonymous, start }
 import server/test_db
 import ./database { Migrations }
-import ./fixtures { admin, with_server, with_token }
+import ./fixtures { account_json, admin, with_server, with_token }
 import ./main
 
 with scenarios, Keys, keys.KeyChecks = fixtures.server_keys()
@@ -32,7 +32,7 @@ test "a token that an earlier build gave account 1 gets 401, and other accounts'
     for (id, read, written) in [(2, 200, 201), (1, 401, 401)] {
       client = with_token("holder", "an earlier token of account {id}")
       expect client.get("/systems").status() == read
-      expect client.post("/accounts", `{"name":"eve","role":"admin"}`).status() == written
+      expect client.post("/accounts", account_json("eve", "admin")).status() == written
     }
   })
 }
@@ -40,7 +40,7 @@ test "a token that an earlier build gave account 1 gets 401, and other accounts'
 test "only admins list accounts, which are there with or without a token" {
   with_server(() => {
     ada = fixtures.add_account("Ada", "admin")
-    expect ada.post("/accounts", `{"name":"Extra","role":"admin"}`).status() == 201
+    expect ada.post("/accounts", account_json("Extra", "admin")).status() == 201
 
     listed = """
       \{"items":[\{"id":1,"name":"admin","role":"admin"},\{"id":2,"name":"Ada","role":"admin"},
@@ -83,7 +83,7 @@ fn renew(by: TestClient, id: Int) -> TestClient? {
 
 // Adds an admin, and asks for a token for every account, each time with the latest that he has.
 fn dig_in(edit held: List<TestClient>) {
-  _ = held[held.size - 1].post("/accounts", `{"name":"eve","role":"admin"}`)
+  _ = held[held.size - 1].post("/accounts", account_json("eve", "admin"))
   for id in 1..=5 {
     if renew(held[held.size - 1], id) is some(client) { held.push(client) }
   }

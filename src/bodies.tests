@@ -2,7 +2,7 @@ import keys
 import tasks
 import server/scenarios { kill, start }
 import ./fixtures {
-  add_account, add_system, admin, body_json, orbit_json, transfer_json, with_server,
+  add_account, add_system, admin, at, body_json, orbit_json, transfer_json, with_server,
 }
 
 with scenarios, Keys, keys.KeyChecks = fixtures.server_keys()
@@ -12,8 +12,8 @@ test "a spacecraft outlasts a kill, with its transfers in order" {
     sol = add_system()
     mars = sol.add(body_json("Mars", "planet", 5, orbit_json(sol.sun)))
     transfers = [
-      transfer_json("02:00:00", orbit_json(sol.sun)),
-      transfer_json("01:00:00", orbit_json(mars, km: 20, degrees: 90)),
+      transfer_json(at("02:00:00"), orbit_json(sol.sun)),
+      transfer_json(at("01:00:00"), orbit_json(mars, km: 20, degrees: 90)),
     ]
     ship = sol.add(body_json("Ship", "spacecraft", 1, orbit_json(sol.sun), transfers))
 
@@ -31,18 +31,18 @@ test "a body that makes no sense is refused, and the reply names the field" {
   with_server(() => {
     (sol, other) = (add_system(), add_system("Other"))
     (good, foreign) = (orbit_json(sol.sun), orbit_json(other.sun))
-    noon = transfer_json("12:00:00", good)
+    noon = transfer_json(at("12:00:00"), good)
     for (body, field) in [
       (body_json("X", "planet", 0, good), "radius_km"),
       (body_json("X", "planet", 1, "null"), "orbit"),
       (body_json("X", "central", 1, "null"), "kind"),
       (body_json("X", "planet", 1, foreign), "orbit.parent_id"),
-      (body_json("X", "planet", 1, good.replace("14400", "0")), "orbit.period_seconds"),
+      (body_json("X", "planet", 1, orbit_json(sol.sun, seconds: 0)), "orbit.period_seconds"),
       (body_json("X", "planet", 1, orbit_json(sol.sun, degrees: 360)), "orbit.angle_degrees"),
       (body_json("X", "moon", 1, good, [noon]), "transfers"),
       (body_json("X", "spacecraft", 1, good, [noon, noon]), "transfers"),
       (
-        body_json("X", "spacecraft", 1, good, [transfer_json("12:00:00", foreign)]),
+        body_json("X", "spacecraft", 1, good, [transfer_json(at("12:00:00"), foreign)]),
         "transfers[0].orbit.parent_id",
       ),
     ] {
@@ -68,7 +68,7 @@ test "a retry doesn't add a body twice, even if a reply is lost" {
 }
 
 fn craft(name: Str, parent: Int, transfers: [(Str, Int)] = []) -> Text {
-  listed = transfers.map(((time, next)) => transfer_json(time, orbit_json(next)))
+  listed = transfers.map(((time, next)) => transfer_json(at(time), orbit_json(next)))
   body_json(name, "spacecraft", 1, orbit_json(parent), listed)
 }
 

@@ -1,9 +1,9 @@
 import keys
 import server/scenarios { Reply }
 import ./fixtures {
-  TestSystem, add_blinker, add_observatory_system, add_readme_system, at, daily_orbit, held,
-  near_eclipse, observatory_id, observatory_json, stretches_at, add_system, admin, body_json,
-  cue_json, earth_id, epoch, moon_id, orbit_json, probe_id, show_json, sun_id, transfer_json,
+  TestSystem, add_blinker, add_observatory_system, add_readme_system, add_system, admin, at,
+  body_json, daily_orbit, earth_id, epoch, held, moon_id, near_eclipse, new_cue, observatory_id,
+  observatory_json, orbit_json, probe_id, show_json, stretches_at, sun_id, transfer_json,
   with_server, zoomed,
 }
 
@@ -15,7 +15,7 @@ test "a check names each cue whose target is hidden or too small, until the sky 
     earth = sol.add(body_json("Earth", "planet", 5, orbit_json(sol.sun)))
     moon = sol.add(body_json("Moon", "moon", 3, orbit_json(earth, km: 20, degrees: 180)))
     speck = sol.add(body_json("Speck", "planet", 1, orbit_json(sol.sun, km: 90_000, degrees: 45)))
-    cues = [sol.sun, moon, speck].map(target => cue_json("00:00:00", earth, target))
+    cues = [sol.sun, moon, speck].map(target => new_cue(epoch, earth, target))
     check = "/shows/{sol.add_show(cues)}/check"
 
     report = admin().get(check)
@@ -41,17 +41,16 @@ test "each cue is checked at its own moment, against the show's own least size" 
   with_server(() => {
     sol = add_system()
     earth = sol.add(body_json("Earth", "planet", 5, orbit_json(sol.sun)))
-    slower = orbit_json(sol.sun, km: 2000, degrees: 180).replace("14400", "28800")
+    slower = orbit_json(sol.sun, km: 2000, degrees: 180, seconds: 28_800)
     mars = sol.add(body_json("Mars", "planet", 5, slower))
-    cues = ["00:00:00", "02:00:00"].map(time => cue_json(time, earth, mars))
+    cues = ["00:00:00", "02:00:00"].map(time => new_cue(at(time), earth, mars))
     show = "/shows/{sol.add_show(cues)}"
 
     report = admin().get("{show}/check")
     expect report.text_at("cues.0.target.hidden_by.name") == "Sun"
     expect report.json_at("cues.1.passes") == "true"
 
-    _ = admin()
-      .put(show, show_json("Tour", cues).replace(`"title"`, `"min_size_degrees":1,"title"`))
+    _ = admin().put(show, show_json("Tour", cues, min_size: "1"))
     expect admin().get("{show}/check").json_at("cues.1.passes") == "false"
   })
 }
@@ -64,18 +63,14 @@ test "a show with no cues passes" {
   })
 }
 
-fn cue_at(time: Str, from: Int, target: Int) -> Text {
-  cue_json("00:00:00", from, target).replace(epoch, time)
-}
-
 fn passes(report: Reply) -> List<Bool> {
   List.filled_by(report.int_at("cues.size"), i => report.json_at("cues.{i}.passes") == "true")
 }
 
 test "a cue's own least size replaces the show's, and never uncovers a hidden target" {
   with_server(() => {
-    probe = cue_at("2030-01-05T00:00:00Z", moon_id, probe_id)
-    eclipse = cue_at(epoch, earth_id, sun_id)
+    probe = new_cue("2030-01-05T00:00:00Z", moon_id, probe_id)
+    eclipse = new_cue(epoch, earth_id, sun_id)
     cues = [zoomed(probe, "0.0001"), probe, zoomed(eclipse, "0"), zoomed(probe, "0.001")]
     show = "/shows/{add_readme_system().add_show(cues)}"
 
@@ -85,14 +80,14 @@ test "a cue's own least size replaces the show's, and never uncovers a hidden ta
       == ["false", "true", "false", "true"]
     expect report.text_at("cues.2.target.hidden_by.name") == "Moon"
 
-    _ = admin().put(show, zoomed(show_json("Tour", cues), "0.0001"))
+    _ = admin().put(show, show_json("Tour", cues, min_size: "0.0001"))
     expect passes(admin().get("{show}/check")) == [true, true, false, false]
   })
 }
 
 test "a held cue fails if its target is hidden at any second, even between two clear ends" {
   with_server(() => {
-    cue = cue_at(near_eclipse("23:50:00"), earth_id, sun_id)
+    cue = new_cue(near_eclipse("23:50:00"), earth_id, sun_id)
     cues = [held(cue, "547"), held(cue, "548"), held(cue, "1200"), cue]
     report = admin().get("/shows/{add_readme_system().add_show(cues)}/check")
 
@@ -114,7 +109,7 @@ test "a held cue fails if its target is hidden at any second, even between two c
 
 test "a zoom lasts throughout a hold, and a transfer counts from its very moment" {
   with_server(() => {
-    cue = zoomed(held(cue_at("2030-01-03T23:59:58Z", moon_id, probe_id), "4"), "0.0001")
+    cue = zoomed(held(new_cue("2030-01-03T23:59:58Z", moon_id, probe_id), "4"), "0.0001")
     report = admin().get("/shows/{add_readme_system().add_show([cue])}/check")
     expect passes(report) == [false]
     expect stretches_at(report, "cues.0.stretches")
@@ -125,7 +120,7 @@ test "a zoom lasts throughout a hold, and a transfer counts from its very moment
 test "a cue's stretches are never cut short" {
   with_server(() => {
     add_blinker()
-    _ = admin().post("/systems/1/shows", show_json("Tour", [held(cue_at(epoch, 2, 3), "7200")]))
+    _ = admin().post("/systems/1/shows", show_json("Tour", [held(new_cue(epoch, 2, 3), "7200")]))
     report = admin().get("/shows/1/check")
     expect report.int_at("cues.0.stretches.size") == 7201
     expect report.text_at("cues.0.stretches.7200.first") == "2030-01-01T02:00:00.000Z"
@@ -133,7 +128,7 @@ test "a cue's stretches are never cut short" {
 }
 
 fn add_noon_show(sol: TestSystem) -> Text {
-  "/shows/{sol.add_show([held(cue_json("00:00:00", observatory_id, sun_id), "7200")])}"
+  "/shows/{sol.add_show([held(new_cue(epoch, observatory_id, sun_id), "7200")])}"
 }
 
 test "from the Earth's surface, the noon Sun stays clear" {
@@ -148,15 +143,15 @@ test "from a meter under the surface, the Earth hides the Sun until a transfer u
     sol = add_observatory_system()
     check = "{add_noon_show(sol)}/check"
 
-    expect sol.replace(observatory_id, observatory_json("6370.999")).status() == 200
+    expect sol.replace(observatory_id, observatory_json(6370.999)).status() == 200
     report = admin().get(check)
     expect report.json_at("passes") == "false"
     expect stretches_at(report, "cues.0.stretches") == ["00:00:00 to 02:00:00 behind Earth"]
     view = admin().get("{sol.path()}/view?from={observatory_id}&at={at("00:00:06")}")
     expect view.json_at("bodies.1.size_degrees") == "360"
 
-    ascent = transfer_json("00:01:00", daily_orbit("6371"))
-    expect sol.replace(observatory_id, observatory_json("6370.999", [ascent])).status() == 200
+    ascent = transfer_json(at("00:01:00"), daily_orbit(6371))
+    expect sol.replace(observatory_id, observatory_json(6370.999, [ascent])).status() == 200
     expect stretches_at(admin().get(check), "cues.0.stretches")
       == ["00:00:00 to 00:00:59 behind Earth", "00:01:00 to 02:00:00"]
   })

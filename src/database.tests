@@ -4,7 +4,8 @@ import server/db { Schema }
 import server/scenarios
 import server/test_db
 import ./fixtures {
-  add_system, admin, body_json, cue_json, orbit_json, show_json, transfer_json, with_server,
+  add_system, admin, at, body_json, epoch, new_cue, orbit_json, show_json, system_change_json,
+  transfer_json, with_server,
 }
 import ./main
 
@@ -29,9 +30,9 @@ const check_violation: Str = "23514"
 fn add_rows() {
   sol = add_system()
   mars = sol.add(body_json("Mars", "planet", 5, orbit_json(sol.sun)))
-  arrival = transfer_json("01:00:00", orbit_json(mars))
+  arrival = transfer_json(at("01:00:00"), orbit_json(mars))
   ship = sol.add(body_json("Ship", "spacecraft", 1, orbit_json(sol.sun), [arrival]))
-  _ = sol.add_show([cue_json("00:00:00", ship, mars)])
+  _ = sol.add_show([new_cue(epoch, ship, mars)])
   _ = add_system("Other")
 }
 
@@ -103,9 +104,8 @@ test "times that an earlier build saved outside the years 0 to 9999 can be read 
     """
   test_db.run(main.main, Migrations.steps[..first_steps], inserts: [saved], () => {
     expect admin().get("/shows/1/check").text_at("cues.0.at") == "-000584-05-28T00:00:00.000Z"
-    expect admin().put("/shows/1", show_json("Tour", [cue_json("00:00:00", 2, 1)])).status() == 200
-    expect admin().put("/systems/1", `{"name":"Sol","epoch":"2030-01-01T00:00:00Z"}`).status()
-      == 200
+    expect admin().put("/shows/1", show_json("Tour", [new_cue(epoch, 2, 1)])).status() == 200
+    expect admin().put("/systems/1", system_change_json("Sol")).status() == 200
   })
 }
 

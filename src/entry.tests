@@ -1,8 +1,8 @@
 import keys
 import server/scenarios { Reply }
 import ./fixtures {
-  add_system, admin, body_json, cue_json, epoch, orbit_json, show_json, system_json, transfer_json,
-  with_server,
+  account_json, add_account, add_system, admin, body_json, new_cue, orbit_json, show_json,
+  system_change_json, system_json, transfer_json, with_server,
 }
 
 with scenarios, Keys, keys.KeyChecks = fixtures.server_keys()
@@ -16,16 +16,17 @@ fn send_time(time: Str) -> List<(Reply, Text)> {
   ship = sol.add(body_json("Ship", "spacecraft", 1, orbit_json(sol.sun)))
   show = sol.add_show([])
 
-  transfer = transfer_json("00:00:00", orbit_json(sol.sun)).replace(epoch, time)
-  craft = body_json("Ark", "spacecraft", 1, orbit_json(sol.sun), [transfer])
-  tour = show_json("Tour", [cue_json("00:00:00", sol.sun, ship).replace(epoch, time)])
+  transfer = transfer_json(time, orbit_json(sol.sun))
+  new_craft = body_json("Ark", "spacecraft", 1, orbit_json(sol.sun), [transfer])
+  changed_ship = body_json("Ship", "spacecraft", 1, orbit_json(sol.sun), [transfer])
+  tour = show_json("Tour", [new_cue(time, sol.sun, ship)])
   query = "at={time.percent_encode()}"
   timeline = "{sol.path()}/timeline?from={ship}&target={sol.sun}&step_seconds=1000000000000"
   [
-    (admin().post("/systems", system_json(time).replace(epoch, time)), "epoch"),
-    (admin().put(sol.path(), "\{\"name\":\"Home {time}\",\"epoch\":\"{time}\"}"), "epoch"),
-    (admin().post("{sol.path()}/bodies", craft), "transfers[0].at"),
-    (sol.replace(ship, craft.replace("Ark", "Ship")), "transfers[0].at"),
+    (admin().post("/systems", system_json("New {time}", time)), "epoch"),
+    (admin().put(sol.path(), system_change_json("Home {time}", time)), "epoch"),
+    (admin().post("{sol.path()}/bodies", new_craft), "transfers[0].at"),
+    (sol.replace(ship, changed_ship), "transfers[0].at"),
     (admin().post("{sol.path()}/shows", tour), "cues[0].at"),
     (admin().put("/shows/{show}", tour), "cues[0].at"),
     (admin().get("{sol.path()}/view?from={ship}&{query}"), "at"),
@@ -67,12 +68,12 @@ test "every route refuses a name that's empty, too long or has a NUL, and names 
     sol = add_system()
     orbit = orbit_json(sol.sun)
     (mars, show) = (sol.add(body_json("Mars", "planet", 5, orbit)), sol.add_show([]))
-    for name in ["", "é".repeat(101), `a\u0000b`] {
+    for name in ["", "é".repeat(101), "a\0b"] {
       for (reply, field) in [
-        (admin().post("/accounts", `{"name":"X","role":"admin"}`.replace("X", name)), "name"),
-        (admin().post("/systems", system_json("X").replace("X", name)), "name"),
-        (admin().post("/systems", system_json("X").replace("Sun", name)), "central_body.name"),
-        (admin().put(sol.path(), "\{\"name\":\"{name}\",\"epoch\":\"{epoch}\"}"), "name"),
+        (admin().post("/accounts", account_json(name, "admin")), "name"),
+        (admin().post("/systems", system_json(name)), "name"),
+        (admin().post("/systems", system_json("New", sun_name: name)), "central_body.name"),
+        (admin().put(sol.path(), system_change_json(name)), "name"),
         (admin().post("{sol.path()}/bodies", body_json(name, "planet", 5, orbit)), "name"),
         (sol.replace(mars, body_json(name, "planet", 5, orbit)), "name"),
         (admin().post("{sol.path()}/shows", show_json(name, [])), "title"),
@@ -89,7 +90,7 @@ test "every route refuses a name that's empty, too long or has a NUL, and names 
 test "a list goes on from a page's next, and names the field if it's given anything else" {
   with_server(() => {
     (sol, _) = (add_system(), add_system("Other"))
-    _ = (sol.add_show([]), sol.add_show([]), fixtures.add_account("pat", "presenter"))
+    _ = (sol.add_show([]), sol.add_show([]), add_account("pat", "presenter"))
     for list in ["/accounts", "/systems", "{sol.path()}/shows"] {
       next = admin().get("{list}?limit=1").text_at("next")
       expect admin().get("{list}?after={next}").int_at("items.0.id") == 2

@@ -2,7 +2,7 @@ import keys
 import tasks
 import server/scenarios { Reply }
 import ./fixtures {
-  TestSystem, add_account, add_system, admin, body_json, cue_json, orbit_json, show_json,
+  TestSystem, add_account, add_system, admin, at, body_json, epoch, new_cue, orbit_json, show_json,
   transfer_json, with_server,
 }
 
@@ -81,8 +81,8 @@ test "a family is listed by id, even where a moon is older than what it circles"
 }
 
 // Has Lander start around Europa, and move to this parent.
-fn TestSystem.send_lander(self, parent: Int, at: Str = "2030-01-04T00:00:00Z") {
-  transfer = "\{\"at\":\"{at}\",\"orbit\":{orbit_json(parent)}}"
+fn TestSystem.send_lander(self, parent: Int, time: Str = "2030-01-04T00:00:00Z") {
+  transfer = transfer_json(time, orbit_json(parent))
   craft = body_json("Lander", "spacecraft", 1, orbit_json(europa), [transfer])
   expect @replace(lander, craft).status() == 200
 }
@@ -112,12 +112,11 @@ test "a presenter, the central body, another system and a single delete are all 
 
 test "a show passes once the family that hid its target has gone" {
   with_server(() => {
-    added = admin().post("/systems", fixtures.system_json("Sol").replace(":100}", ":1000}"))
-    sol = TestSystem { id: added.int_at("id"), sun: added.int_at("bodies.0.id") }
+    sol = add_system(sun_km: 1000)
     near = sol.add(body_json("Near", "planet", 600, orbit_json(sol.sun, km: 5000)))
     far = sol.add(body_json("Far", "planet", 10, orbit_json(sol.sun, km: 10_000)))
     _ = sol.add(body_json("Moon", "moon", 1, orbit_json(near, km: 700, degrees: 90)))
-    show = "/shows/{sol.add_show([cue_json("00:00:00", far, sol.sun)])}"
+    show = "/shows/{sol.add_show([new_cue(epoch, far, sol.sun)])}"
     (saved, report) = (admin().get(show).body, admin().get("{show}/check"))
     expect report.json_at("passes") == "false"
     expect report.text_at("cues.0.target.hidden_by.name") == "Near"
@@ -129,10 +128,10 @@ test "a show passes once the family that hid its target has gone" {
 }
 
 test "a family stays whole while a craft from outside it ever circles one of its bodies" {
-  (host, at) = (each(mars, phobos), each("0000-01-01T00:00:00Z", "9999-12-31T23:59:59Z"))
+  (host, time) = (each(mars, phobos), each("0000-01-01T00:00:00Z", "9999-12-31T23:59:59Z"))
   with_server(() => {
     sol = add_sol()
-    sol.send_lander(host, at)
+    sol.send_lander(host, time)
     before = admin().get(sol.path()).body
 
     refused = sol.delete_family(mars)
@@ -150,7 +149,7 @@ test "a family stays whole while a cue names any of its bodies" {
   (from, target) = each((jupiter, mars), (lander, mars), (mars, lander), (io, europa))
   with_server(() => {
     sol = add_sol()
-    show = sol.add_show([cue_json("00:00:00", mars, phobos), cue_json("00:00:00", from, target)])
+    show = sol.add_show([new_cue(epoch, mars, phobos), new_cue(epoch, from, target)])
     before = [sol.path(), "/shows/{show}"].map(path => admin().get(path).body)
 
     refused = sol.delete_family(jupiter)
@@ -212,9 +211,9 @@ test "a moon that's moved out just as its family is deleted stays, or is already
 }
 
 test "when a family is deleted just as a cue or a craft comes to need it, one of them is refused" {
-  visit = transfer_json("01:00:00", orbit_json(io))
+  visit = transfer_json(at("01:00:00"), orbit_json(io))
   (path, body) = each(
-    ("shows", show_json("Tour", [cue_json("00:00:00", mars, io)])),
+    ("shows", show_json("Tour", [new_cue(epoch, mars, io)])),
     ("bodies", body_json("Ship", "spacecraft", 1, orbit_json(mars), [visit])),
   )
   with_server(() => {

@@ -7,6 +7,7 @@ import server/scenarios { Call, Reply, TestClient, as_user }
 import server/test_db
 import ./database
 import ./main
+import ./orbit { Kilometers }
 
 const admin_token: Str = "the admin's token for tests"
 
@@ -24,46 +25,92 @@ pub fn with_token(name: Str, token: Str) -> TestClient {
 pub fn admin() -> TestClient { with_token("admin", admin_token) }
 
 pub fn add_account(name: Str, role: Str) -> TestClient {
-  body = json.object().text("name", name).text("role", role).finish()
-  id = admin().post("/accounts", body).int_at("id")
+  id = admin().post("/accounts", account_json(name, role)).int_at("id")
   with_token(name, admin().post("/accounts/{id}/token", "").text_at("token"))
 }
+
+// ## Requests' bodies
+// A `time` is a whole timestamp, such as `epoch` or `at("01:00:00")`.
 
 pub const epoch: Str = "2030-01-01T00:00:00Z"
 
 // A time on the epoch's day, such as "00:05:00".
 pub fn at(time_of_day: Str) -> Text { "2030-01-01T{time_of_day}Z" }
 
-pub fn system_json(name: Str) -> Text {
+pub fn account_json(name: Str, role: Str) -> Text {
+  json.object().text("name", name).text("role", role).finish()
+}
+
+pub fn system_json(name: Str, time: Str = epoch, sun_name: Str = "Sun", sun_km: Int = 100) -> Text {
   json.object()
     .text("name", name)
-    .text("epoch", epoch)
-    .object("central_body", json.object().text("name", "Sun").int("radius_km", 100))
+    .text("epoch", time)
+    .object("central_body", json.object().text("name", sun_name).int("radius_km", sun_km))
     .finish()
 }
 
-// Each takes four hours.
-pub fn orbit_json(parent: Int, km: Int = 1000, degrees: Int = 0) -> Text {
-  """
-    \{"parent_id":{parent},"radius_km":{km},"period_seconds":14400,"angle_degrees":{degrees}}
-    """
+pub fn system_change_json(name: Str, time: Str = epoch) -> Text {
+  json.object().text("name", name).text("epoch", time).finish()
 }
 
-pub fn transfer_json(time_of_day: Str, orbit: Str) -> Text {
-  "\{\"at\":\"{at(time_of_day)}\",\"orbit\":{orbit}}"
+// An angle or a direction that isn't given is left to the server's default.
+pub fn orbit_json(
+  parent: Int,
+  km: Kilometers = 1000,
+  degrees: Int? = none,
+  seconds: Int = 14_400,
+  is_clockwise: Bool = false,
+) -> Text {
+  var fields = json.object()
+    .int("parent_id", parent)
+    .raw("radius_km", km.text().without_trailing_zeros())
+    .int("period_seconds", seconds)
+  if degrees is some(angle) { fields = fields.int("angle_degrees", angle) }
+  if is_clockwise { fields = fields.bool("is_clockwise", true) }
+  fields.finish()
 }
 
-pub fn body_json(name: Str, kind: Str, km: Int, orbit: Str, transfers: [Text] = []) -> Text {
-  """
-    \{"name":"{name}","kind":"{kind}","radius_km":{km},
-    "orbit":{orbit},"transfers":[{transfers.join(",")}]}
-    """
+pub fn transfer_json(time: Str, orbit: Str) -> Text {
+  json.object().text("at", time).raw("orbit", orbit).finish()
 }
+
+pub fn body_json(name: Str, kind: Str, km: Kilometers, orbit: Str, transfers: [Text] = []) -> Text {
+  json.object()
+    .text("name", name)
+    .text("kind", kind)
+    .raw("radius_km", km.text().without_trailing_zeros())
+    .raw("orbit", orbit)
+    .raw_list("transfers", transfers)
+    .finish()
+}
+
+// Its hold and its zoom are numbers as they're sent, so that a test can send a bad one.
+pub data TestCue { time: Text, from: Int, target: Int, hold: Text? = none, zoom: Text? = none }
+
+pub fn new_cue(time: Str, from: Int, target: Int) -> TestCue { TestCue { time, from, target } }
+pub fn held(cue: TestCue, seconds: Str) -> TestCue { TestCue { ..cue, hold: seconds } }
+pub fn zoomed(cue: TestCue, degrees: Str) -> TestCue { TestCue { ..cue, zoom: degrees } }
+
+fn cue_json(cue: TestCue) -> Text {
+  var fields =
+    json.object().text("at", cue.time).int("from_id", cue.from).int("target_id", cue.target)
+  if cue.hold is some(seconds) { fields = fields.raw("hold_seconds", seconds) }
+  if cue.zoom is some(degrees) { fields = fields.raw("min_size_degrees", degrees) }
+  fields.finish()
+}
+
+pub fn show_json(title: Str, cues: [TestCue], min_size: Str? = none) -> Text {
+  var fields = json.object().text("title", title).raw_list("cues", cues.map(cue_json))
+  if min_size is some(degrees) { fields = fields.raw("min_size_degrees", degrees) }
+  fields.finish()
+}
+
+// ## Systems
 
 pub data TestSystem { id: Int, sun: Int }
 
-pub fn add_system(name: Str = "Sol") -> TestSystem {
-  added = admin().post("/systems", system_json(name))
+pub fn add_system(name: Str = "Sol", sun_km: Int = 100) -> TestSystem {
+  added = admin().post("/systems", system_json(name, sun_km: sun_km))
   TestSystem { id: added.int_at("id"), sun: added.int_at("bodies.0.id") }
 }
 
@@ -77,31 +124,15 @@ pub fn TestSystem.replace(self, id: Int, body: Str) -> Reply {
   admin().put("{@path()}/bodies/{id}", body)
 }
 
-pub fn cue_json(time_of_day: Str, from: Int, target: Int) -> Text {
-  json.object().text("at", at(time_of_day)).int("from_id", from).int("target_id", target).finish()
-}
-
-// Adds a field to a cue or a show.
-fn with_field(object: Str, name: Str, value: Str) -> Text { "\{\"{name}\":{value},{object[1..]}" }
-
-pub fn held(cue: Str, seconds: Str) -> Text { with_field(cue, "hold_seconds", seconds) }
-pub fn zoomed(object: Str, degrees: Str) -> Text { with_field(object, "min_size_degrees", degrees) }
-
-pub fn show_json(title: Str, cues: [Text]) -> Text {
-  "\{\"title\":\"{title}\",\"cues\":[{cues.join(",")}]}"
-}
-
-pub fn TestSystem.add_show(self, cues: [Text]) -> Int {
+pub fn TestSystem.add_show(self, cues: [TestCue]) -> Int {
   admin().post("{@path()}/shows", show_json("Tour", cues)).int_at("id")
 }
 
 // As system 1. From body 2, body 3 is behind the sun at every odd second.
 pub fn add_blinker() {
-  _ = admin().post("/systems", system_json("Blinker").replace(":100}", ":10}"))
-  for (name, km, period) in [("A", 100, 1_000_000_000_000), ("B", 50, 2)] {
-    orbit = "\{\"parent_id\":1,\"radius_km\":{km},\"period_seconds\":{period}}"
-    expect admin().post("/systems/1/bodies", body_json(name, "planet", 1, orbit)).status() == 201
-  }
+  sol = add_system("Blinker", sun_km: 10)
+  _ = sol.add(body_json("A", "planet", 1, orbit_json(sol.sun, km: 100, seconds: 1_000_000_000_000)))
+  _ = sol.add(body_json("B", "planet", 1, orbit_json(sol.sun, km: 50, seconds: 2)))
 }
 
 pub const write_routes = 12
@@ -110,14 +141,14 @@ pub const write_routes = 12
 pub fn every_write() -> [Call; write_routes] {
   (ada, sol, empty) = (add_account("ada", "admin"), add_system(), add_system("Empty"))
   venus = body_json("Venus", "planet", 5, orbit_json(sol.sun))
-  mars = "{sol.path()}/bodies/{sol.add(venus.replace("Venus", "Mars"))}"
+  mars = "{sol.path()}/bodies/{sol.add(body_json("Mars", "planet", 5, orbit_json(sol.sun)))}"
   show = "/shows/{sol.add_show([])}"
   _ = add_account("pat", "presenter")
   [
-    ada.new_request("POST", "/accounts", `{"name":"eve","role":"admin"}`),
+    ada.new_request("POST", "/accounts", account_json("eve", "admin")),
     ada.new_request("POST", "/accounts/3/token", ""),
     ada.new_request("POST", "/systems", system_json("New")),
-    ada.new_request("PUT", sol.path(), "\{\"name\":\"Home\",\"epoch\":\"{epoch}\"}"),
+    ada.new_request("PUT", sol.path(), system_change_json("Home")),
     ada.new_request("DELETE", empty.path(), ""),
     ada.new_request("POST", "{sol.path()}/bodies", venus),
     ada.new_request("PUT", mars, venus),
@@ -146,26 +177,20 @@ pub const moon_id = 3
 pub const probe_id = 4
 
 fn add_sun_and_earth() -> TestSystem {
-  center = `{"name":"Sun","radius_km":696000}`
-  added =
-    admin().post("/systems", "\{\"name\":\"Sol\",\"epoch\":\"{epoch}\",\"central_body\":{center}}")
-  sol = TestSystem { id: added.int_at("id"), sun: added.int_at("bodies.0.id") }
-
-  year = `{"parent_id":1,"radius_km":149600000,"period_seconds":31558150}`
+  sol = add_system(sun_km: 696_000)
+  year = orbit_json(sol.sun, km: 149_600_000, seconds: 31_558_150)
   _ = sol.add(body_json("Earth", "planet", 6371, year))
   sol
 }
 
 pub fn add_readme_system() -> TestSystem {
   sol = add_sun_and_earth()
-  month = `{"parent_id":2,"radius_km":363300,"period_seconds":2360592,"angle_degrees":180}`
+  month = orbit_json(earth_id, km: 363_300, degrees: 180, seconds: 2_360_592)
   _ = sol.add(body_json("Moon", "moon", 1737, month))
-  expect probe_id == sol.add("""
-    \{"name":"Probe","kind":"spacecraft","radius_km":0.002,
-    "orbit":\{"parent_id":2,"radius_km":6771,"period_seconds":5550},
-    "transfers":[\{"at":"2030-01-04T00:00:00Z",
-      "orbit":\{"parent_id":3,"radius_km":1837,"period_seconds":7060}}]}
-    """)
+
+  parking = orbit_json(earth_id, km: 6771, seconds: 5550)
+  arrival = transfer_json("2030-01-04T00:00:00Z", orbit_json(moon_id, km: 1837, seconds: 7060))
+  expect sol.add(body_json("Probe", "spacecraft", 0.002, parking, [arrival])) == probe_id
   sol
 }
 
@@ -194,19 +219,16 @@ pub fn stretches_at(reply: Reply, path: Str) -> List<Text> {
 pub const observatory_id = 3
 
 // It goes round the Earth in a day, starting with the Sun overhead.
-pub fn daily_orbit(km: Str) -> Text {
-  "\{\"parent_id\":2,\"radius_km\":{km},\"period_seconds\":86400,\"angle_degrees\":180}"
+pub fn daily_orbit(km: Kilometers) -> Text {
+  orbit_json(earth_id, km, degrees: 180, seconds: 86_400)
 }
 
-pub fn observatory_json(orbit_km: Str, transfers: [Text] = []) -> Text {
-  """
-    \{"name":"Observatory","kind":"spacecraft","radius_km":0.01,
-    "orbit":{daily_orbit(orbit_km)},"transfers":[{transfers.join(",")}]}
-    """
+pub fn observatory_json(orbit_km: Kilometers, transfers: [Text] = []) -> Text {
+  body_json("Observatory", "spacecraft", 0.01, daily_orbit(orbit_km), transfers)
 }
 
 pub fn add_observatory_system() -> TestSystem {
   sol = add_sun_and_earth()
-  expect sol.add(observatory_json("6371")) == observatory_id
+  expect sol.add(observatory_json(6371)) == observatory_id
   sol
 }

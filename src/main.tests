@@ -3,7 +3,8 @@ import server/access_test { Customer }
 import server/scenarios
 import server/test_db
 import ./fixtures {
-  add_account, add_system, admin, body_json, cue_json, orbit_json, show_json, with_server,
+  account_json, add_account, add_system, admin, at, body_json, epoch, held, new_cue, orbit_json,
+  show_json, transfer_json, with_server, zoomed,
 }
 
 with scenarios, Keys, keys.KeyChecks = fixtures.server_keys()
@@ -13,7 +14,7 @@ test "only admins hand out tokens, and a new token ends the last one" {
     cora = add_account("cora", "curator")
     for client in [cora, add_account("pat", "presenter")] {
       expect client.post("/accounts/2/token", "").status() == 403
-      expect client.post("/accounts", `{"name":"eve","role":"admin"}`).status() == 403
+      expect client.post("/accounts", account_json("eve", "admin")).status() == 403
     }
 
     expect admin().post("/accounts/2/token", "").status() == 201
@@ -26,10 +27,10 @@ fn set_up_team(name: Str) -> Customer {
   other = add_account("{name} o", "presenter")
   sol = add_system(name)
   mars = sol.add(body_json(name, "planet", 5, orbit_json(sol.sun)))
-  clockwise = orbit_json(mars).replace("}", `,"is_clockwise":true}`)
-  transfers = ["01:00:00", "02:00:00"].map(time => fixtures.transfer_json(time, clockwise))
+  clockwise = orbit_json(mars, degrees: 90, is_clockwise: true)
+  transfers = ["01:00:00", "02:00:00"].map(time => transfer_json(at(time), clockwise))
   for body in [
-    body_json("{name} planet", "planet", 5, orbit_json(sol.sun)),
+    body_json("{name} planet", "planet", 5, orbit_json(sol.sun, degrees: 0)),
     body_json("{name} moon", "moon", 1, clockwise),
     body_json("{name} ship", "spacecraft", 1, clockwise, transfers),
   ] {
@@ -37,12 +38,12 @@ fn set_up_team(name: Str) -> Customer {
     _ = curator.put("{sol.path()}/bodies/{id}", body)
   }
 
-  _ = curator.get("{sol.path()}/view?from={mars}&at={fixtures.epoch}")
-  minute = "start={fixtures.epoch}&end={fixtures.at("00:01:00")}"
+  _ = curator.get("{sol.path()}/view?from={mars}&at={epoch}")
+  minute = "start={epoch}&end={at("00:01:00")}"
   _ = curator.get("{sol.path()}/timeline?from={mars}&target={sol.sun}&{minute}")
 
-  cue = cue_json("00:00:00", sol.sun, mars)
-  tour = show_json(name, [cue, fixtures.zoomed(fixtures.held(cue, "5"), "1")])
+  cue = new_cue(epoch, sol.sun, mars)
+  tour = show_json(name, [cue, zoomed(held(cue, "5"), "1")])
   show = author.post("{sol.path()}/shows", tour).int_at("id")
   _ = author.put("/shows/{show}", tour)
 

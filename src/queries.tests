@@ -1,8 +1,8 @@
 import keys
 import server/scenarios { Call, Reply, anonymous }
 import ./fixtures {
-  add_observatory_system, admin, earth_id, epoch, every_row, every_write, sun_id, with_server,
-  write_routes,
+  add_account, add_observatory_system, admin, earth_id, epoch, every_row, every_write, sun_id,
+  with_server, write_routes,
 }
 
 with scenarios, Keys, keys.KeyChecks = fixtures.server_keys()
@@ -35,7 +35,7 @@ test "a name may be escaped, HEAD takes what GET does, and a role is refused fir
     expect admin().get("/systems?%6Cimit=1").status() == 200
     expect admin().call("HEAD", "/systems?limit=1", "").status() == 200
     expect admin().call("HEAD", "/systems?size=1", "").status() == 400
-    expect fixtures.add_account("pat", "presenter").get("/accounts?size=1").status() == 403
+    expect add_account("pat", "presenter").get("/accounts?size=1").status() == 403
   })
 }
 

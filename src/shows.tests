@@ -2,8 +2,8 @@ import keys
 import tasks
 import server/scenarios
 import ./fixtures {
-  add_account, add_system, admin, body_json, cue_json, epoch, held, orbit_json, show_json,
-  with_server, zoomed,
+  TestCue, add_account, add_system, admin, at, body_json, epoch, held, new_cue, orbit_json,
+  show_json, with_server, zoomed,
 }
 
 with scenarios, Keys, keys.KeyChecks = fixtures.server_keys()
@@ -13,7 +13,7 @@ test "everyone reads a show, but only its author or a curator changes it" {
     sol = add_system()
     mars = sol.add(body_json("Mars", "planet", 5, orbit_json(sol.sun)))
     (ann, bo) = (add_account("ann", "presenter"), add_account("bo", "presenter"))
-    cues = [cue_json("02:00:00", mars, sol.sun), cue_json("01:00:00", sol.sun, mars)]
+    cues = [new_cue(at("02:00:00"), mars, sol.sun), new_cue(at("01:00:00"), sol.sun, mars)]
     show = "/shows/{ann.post("{sol.path()}/shows", show_json("Tour", cues)).int_at("id")}"
 
     expect bo.put(show, show_json("Mine", [])).status() == 403 and bo.delete(show).status() == 403
@@ -40,7 +40,7 @@ test "a cue needs two different bodies of the show's system" {
       (sol.sun, other.sun, "cues[0].target_id"),
       (sol.sun, sol.sun, "cues[0].target_id"),
     ] {
-      body = show_json("Tour", [cue_json("00:00:00", from, target)])
+      body = show_json("Tour", [new_cue(epoch, from, target)])
       expect admin().post("{sol.path()}/shows", body).text_at("field") == field
       expect admin().put(show, body).text_at("field") == field
     }
@@ -51,7 +51,7 @@ test "a body can't be deleted while a cue names it" {
   with_server(() => {
     sol = add_system()
     ids = ["Mars", "Venus"].map(name => sol.add(body_json(name, "planet", 5, orbit_json(sol.sun))))
-    show = sol.add_show([cue_json("00:00:00", ids[0], ids[1])])
+    show = sol.add_show([new_cue(epoch, ids[0], ids[1])])
     for id in ids {
       expect admin().delete("{sol.path()}/bodies/{id}").text_at("error")
         == "Show {show} has a cue that names it."
@@ -66,7 +66,7 @@ test "when a body is deleted just as a cue names it, one of them is refused" {
   with_server(() => {
     sol = add_system()
     mars = sol.add(body_json("Mars", "planet", 5, orbit_json(sol.sun)))
-    tour = show_json("Tour", [cue_json("00:00:00", sol.sun, mars)])
+    tour = show_json("Tour", [new_cue(epoch, sol.sun, mars)])
     statuses = simulate(only: [], () => tasks.map_index(2, i => {
       if i == 0 { return admin().post("{sol.path()}/shows", tour).status() }
       admin().delete("{sol.path()}/bodies/{mars}").status()
@@ -80,7 +80,7 @@ test "a cue's own least size is from 0 to 360, and is only given back if it has 
   with_server(() => {
     sol = add_system()
     mars = sol.add(body_json("Mars", "planet", 5, orbit_json(sol.sun)))
-    cue = cue_json("00:00:00", sol.sun, mars)
+    cue = new_cue(epoch, sol.sun, mars)
     show = "/shows/{sol.add_show([zoomed(cue, "0"), cue, zoomed(cue, "360")])}"
 
     saved = admin().get(show)
@@ -98,14 +98,14 @@ test "a show's holds may add up to 7,200 seconds, and one that's refused changes
   with_server(() => {
     sol = add_system()
     mars = sol.add(body_json("Mars", "planet", 5, orbit_json(sol.sun)))
-    cue = cue_json("00:00:00", sol.sun, mars)
+    cue = new_cue(epoch, sol.sun, mars)
     show = "/shows/{sol.add_show([held(cue, "3600"), held(cue, "3600"), cue])}"
     saved = admin().get(show)
     expect [0, 1, 2].map(i => saved.int_at("cues.{i}.hold_seconds")) == [3600, 3600, 0]
 
-    late = cue.replace(epoch, "9999-12-31T23:59:58Z")
+    late = new_cue("9999-12-31T23:59:58Z", sol.sun, mars)
     longest = held(cue, "{Int.max_value()}")
-    refusals: List<(List<Text>, Text)> = [
+    refusals: List<(List<TestCue>, Text)> = [
       ([held(cue, "3600"), held(cue, "3601")], "cues"),
       ([held(cue, "7201")], "cues"),
       ([held(cue, "-1")], "cues[0].hold_seconds"),
@@ -122,7 +122,7 @@ test "a show's holds may add up to 7,200 seconds, and one that's refused changes
 
     expect admin().get(show).body == saved.body
 
-    last = held(late.replace("58Z", "58.999999Z"), "1")
+    last = held(new_cue("9999-12-31T23:59:58.999999Z", sol.sun, mars), "1")
     expect admin().put(show, show_json("Last", [held(late, "1"), last])).status() == 200
     expect admin().get("{show}/check").text_at("cues.1.stretches.0.last")
       == "9999-12-31T23:59:59.999999Z"

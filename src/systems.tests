@@ -1,7 +1,8 @@
 import keys
 import server/scenarios { anonymous }
 import ./fixtures {
-  add_account, add_system, admin, body_json, orbit_json, system_json, with_server,
+  add_account, add_system, admin, at, body_json, epoch, orbit_json, system_change_json, system_json,
+  with_server,
 }
 
 with scenarios, Keys, keys.KeyChecks = fixtures.server_keys()
@@ -32,12 +33,13 @@ test "a system can be renamed, and a new epoch moves its bodies" {
   with_server(() => {
     (sol, _) = (add_system(), add_system("Other"))
     _ = sol.add(body_json("Mars", "planet", 5, orbit_json(sol.sun)))
-    change = `{"name":"Home","epoch":"2030-01-01T01:00:00Z"}`
-    expect admin().put(sol.path(), change.replace("Home", "Other")).text_at("code") == "name_taken"
+    change = system_change_json("Home", at("01:00:00"))
+    taken = system_change_json("Other", at("01:00:00"))
+    expect admin().put(sol.path(), taken).text_at("code") == "name_taken"
     expect admin().put(sol.path(), change).text_at("name") == "Home"
     expect admin().put(sol.path(), change).status() == 200
 
-    view = admin().get("{sol.path()}/view?from={sol.sun}&at={fixtures.epoch}")
+    view = admin().get("{sol.path()}/view?from={sol.sun}&at={epoch}")
     expect view.json_at("bodies.0.direction_degrees") == "270"
   })
 }

@@ -127,10 +127,11 @@ test "a timeline can span the whole calendar" {
 test "a timeline needs an account, and names the field that's wrong" {
   with_server(() => {
     (_, other) = (add_readme_system(), add_system("Other"))
+    bodies = "from={earth_id}&target={sun_id}"
     good = path(earth_id, sun_id, epoch, epoch)
     expect add_account("pat", "presenter").get(good).status() == 200
     expect anonymous().get(good).status() == 401
-    expect admin().get(good.replace("systems/1", "systems/9")).status() == 404
+    expect admin().get("/systems/9/timeline?{bodies}&start={epoch}&end={epoch}").status() == 404
 
     for (wrong, field) in [
       (path(other.sun, sun_id, epoch, epoch), "from"),
@@ -138,8 +139,8 @@ test "a timeline needs an account, and names the field that's wrong" {
       (path(earth_id, earth_id, epoch, epoch), "target"),
       (path(earth_id, sun_id, at("00:00:00.000001"), epoch), "end"),
       (path(earth_id, sun_id, epoch, "2030-01-29T22:26:40Z"), "end"),
-      (good.replace("&start={epoch}", ""), "start"),
-      (good.replace("start", "begin"), "begin"),
+      ("/systems/1/timeline?{bodies}&end={epoch}", "start"),
+      ("/systems/1/timeline?{bodies}&begin={epoch}&end={epoch}", "begin"),
       ("{good}&step_seconds=0", "step_seconds"),
       ("{good}&step_seconds=1.5", "step_seconds"),
       ("{good}&step_seconds=1000000000001", "step_seconds"),

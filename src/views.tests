@@ -39,7 +39,7 @@ test "a spacecraft's chain and place change at its transfer" {
   with_server(() => {
     sol = add_system()
     mars = sol.add(body_json("Mars", "planet", 5, orbit_json(sol.sun, km: 4000)))
-    arrival = transfer_json("01:00:00", orbit_json(mars, km: 20, degrees: 90))
+    arrival = transfer_json(at("01:00:00"), orbit_json(mars, km: 20, degrees: 90))
     ship = sol.add(body_json("Ship", "spacecraft", 1, orbit_json(sol.sun), [arrival]))
 
     chain = "{sol.path()}/bodies/{ship}/chain"
@@ -55,8 +55,10 @@ test "a spacecraft's chain and place change at its transfer" {
 test "each transfer begins at its very moment, whatever order they're listed in" {
   with_server(() => {
     sol = add_system()
-    transfers =
-      [3, 1, 4, 2].map(hour => transfer_json("0{hour}:00:00", orbit_json(sol.sun, km: 200 + hour)))
+    transfers = [3, 1, 4, 2].map(hour => {
+      transfer_json(at("0{hour}:00:00"), orbit_json(sol.sun, km: Kilometers(200 + hour)))
+    })
+
     _ = sol.add(body_json("Ship", "spacecraft", 1, orbit_json(sol.sun, km: 200), transfers))
     for hour in 0..=4 {
       for time in ["0{hour}:00:00", "0{hour}:59:59.999999"] {
@@ -71,7 +73,7 @@ test "a clockwise orbit is at the same place as its twin, and then opposite it" 
   with_server(() => {
     sol = add_system()
     one = sol.add(body_json("One", "planet", 5, orbit_json(sol.sun)))
-    clockwise = orbit_json(sol.sun).replace("}", `,"is_clockwise":true}`)
+    clockwise = orbit_json(sol.sun, is_clockwise: true)
     _ = sol.add(body_json("Twin", "planet", 5, clockwise))
     expect view(sol, one, "00:00:00").json_at("bodies.1.direction_degrees") == "null"
     expect view(sol, one, "01:00:00").json_at("bodies.1.direction_degrees") == "270"
@@ -111,9 +113,10 @@ test "a transfer may be at either end of the calendar" {
   with_server(() => {
     sol = add_system()
     (first, last) = ("0000-01-01T00:00:00.000Z", "9999-12-31T23:59:59.999999Z")
-    transfers = [(first, 200), (last, 300)].map(((time, km)) => {
-      transfer_json("00:00:00", orbit_json(sol.sun, km)).replace(at("00:00:00"), time)
-    })
+    transfers = [
+      transfer_json(first, orbit_json(sol.sun, km: 200)),
+      transfer_json(last, orbit_json(sol.sun, km: 300)),
+    ]
 
     ship = sol.add(body_json("Ship", "spacecraft", 1, orbit_json(sol.sun), transfers))
     expect admin().get("{sol.path()}/bodies/{ship}").text_at("transfers.0.at") == first
