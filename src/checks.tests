@@ -1,10 +1,9 @@
 import keys
 import server/scenarios { Reply }
 import ./fixtures {
-  TestSystem, add_blinker, add_observatory_system, add_readme_system, add_system, admin, at,
-  body_json, daily_orbit, earth_id, epoch, held, moon_id, near_eclipse, new_cue, observatory_id,
-  observatory_json, orbit_json, probe_id, show_json, stretches_at, sun_id, transfer_json,
-  with_server, zoomed,
+  ObservatorySystem, add_blinker, add_observatory_system, add_readme_system, add_system, admin, at,
+  body_json, daily_orbit, epoch, held, near_eclipse, new_cue, observatory_json, orbit_json,
+  show_json, stretches_at, transfer_json, with_server, zoomed,
 }
 
 with scenarios, Keys, keys.KeyChecks = fixtures.server_keys()
@@ -69,10 +68,11 @@ fn passes(report: Reply) -> List<Bool> {
 
 test "a cue's own least size replaces the show's, and never uncovers a hidden target" {
   with_server(() => {
-    probe = new_cue("2030-01-05T00:00:00Z", moon_id, probe_id)
-    eclipse = new_cue(epoch, earth_id, sun_id)
+    sol = add_readme_system()
+    probe = new_cue("2030-01-05T00:00:00Z", sol.moon, sol.probe)
+    eclipse = new_cue(epoch, sol.earth, sol.sun)
     cues = [zoomed(probe, "0.0001"), probe, zoomed(eclipse, "0"), zoomed(probe, "0.001")]
-    show = "/shows/{add_readme_system().add_show(cues)}"
+    show = "/shows/{sol.system.add_show(cues)}"
 
     report = admin().get("{show}/check")
     expect passes(report) == [true, false, false, false]
@@ -87,9 +87,10 @@ test "a cue's own least size replaces the show's, and never uncovers a hidden ta
 
 test "a held cue fails if its target is hidden at any second, even between two clear ends" {
   with_server(() => {
-    cue = new_cue(near_eclipse("23:50:00"), earth_id, sun_id)
+    sol = add_readme_system()
+    cue = new_cue(near_eclipse("23:50:00"), sol.earth, sol.sun)
     cues = [held(cue, "547"), held(cue, "548"), held(cue, "1200"), cue]
-    report = admin().get("/shows/{add_readme_system().add_show(cues)}/check")
+    report = admin().get("/shows/{sol.system.add_show(cues)}/check")
 
     expect passes(report) == [true, false, false, true] and report.json_at("passes") == "false"
     expect stretches_at(report, "cues.0.stretches") == ["23:50:00 to 23:59:07"]
@@ -109,8 +110,9 @@ test "a held cue fails if its target is hidden at any second, even between two c
 
 test "a zoom lasts throughout a hold, and a transfer counts from its very moment" {
   with_server(() => {
-    cue = zoomed(held(new_cue("2030-01-03T23:59:58Z", moon_id, probe_id), "4"), "0.0001")
-    report = admin().get("/shows/{add_readme_system().add_show([cue])}/check")
+    sol = add_readme_system()
+    cue = zoomed(held(new_cue("2030-01-03T23:59:58Z", sol.moon, sol.probe), "4"), "0.0001")
+    report = admin().get("/shows/{sol.system.add_show([cue])}/check")
     expect passes(report) == [false]
     expect stretches_at(report, "cues.0.stretches")
       == ["23:59:58 to 23:59:59 too small", "00:00:00 to 00:00:02"]
@@ -119,16 +121,16 @@ test "a zoom lasts throughout a hold, and a transfer counts from its very moment
 
 test "a cue's stretches are never cut short" {
   with_server(() => {
-    add_blinker()
-    _ = admin().post("/systems/1/shows", show_json("Tour", [held(new_cue(epoch, 2, 3), "7200")]))
-    report = admin().get("/shows/1/check")
+    blinker = add_blinker()
+    show = blinker.system.add_show([held(new_cue(epoch, blinker.eye, blinker.target), "7200")])
+    report = admin().get("/shows/{show}/check")
     expect report.int_at("cues.0.stretches.size") == 7201
     expect report.text_at("cues.0.stretches.7200.first") == "2030-01-01T02:00:00.000Z"
   })
 }
 
-fn add_noon_show(sol: TestSystem) -> Text {
-  "/shows/{sol.add_show([held(new_cue(epoch, observatory_id, sun_id), "7200")])}"
+fn add_noon_show(sol: ObservatorySystem) -> Text {
+  "/shows/{sol.system.add_show([held(new_cue(epoch, sol.observatory, sol.sun), "7200")])}"
 }
 
 test "from the Earth's surface, the noon Sun stays clear" {
@@ -143,15 +145,16 @@ test "from a meter under the surface, the Earth hides the Sun until a transfer u
     sol = add_observatory_system()
     check = "{add_noon_show(sol)}/check"
 
-    expect sol.replace(observatory_id, observatory_json(6370.999)).status() == 200
+    buried = daily_orbit(sol.earth, km: 6370.999)
+    expect sol.system.replace(sol.observatory, observatory_json(buried)).status() == 200
     report = admin().get(check)
     expect report.json_at("passes") == "false"
     expect stretches_at(report, "cues.0.stretches") == ["00:00:00 to 02:00:00 behind Earth"]
-    view = admin().get("{sol.path()}/view?from={observatory_id}&at={at("00:00:06")}")
+    view = admin().get("{sol.system.path()}/view?from={sol.observatory}&at={at("00:00:06")}")
     expect view.json_at("bodies.1.size_degrees") == "360"
 
-    ascent = transfer_json(at("00:01:00"), daily_orbit(6371))
-    expect sol.replace(observatory_id, observatory_json(6370.999, [ascent])).status() == 200
+    ascent = transfer_json(at("00:01:00"), daily_orbit(sol.earth, km: 6371))
+    expect sol.system.replace(sol.observatory, observatory_json(buried, [ascent])).status() == 200
     expect stretches_at(admin().get(check), "cues.0.stretches")
       == ["00:00:00 to 00:00:59 behind Earth", "00:01:00 to 02:00:00"]
   })

@@ -4,8 +4,8 @@ import server/db { Schema }
 import server/scenarios
 import server/test_db
 import ./fixtures {
-  add_system, admin, at, body_json, epoch, new_cue, orbit_json, show_json, system_change_json,
-  transfer_json, with_server,
+  TestSystem, add_system, admin, at, body_json, epoch, new_cue, orbit_json, show_json,
+  system_change_json, transfer_json, with_server,
 }
 import ./main
 
@@ -25,48 +25,51 @@ const foreign_key_violation: Str = "23503"
 const unique_violation: Str = "23505"
 const check_violation: Str = "23514"
 
-// In system 1, ship 3 leaves the sun 1 for Mars 2 at one o'clock, and show 1 looks from it at Mars.
-// System 2 has just its sun, 4.
-fn add_rows() {
+// The ship leaves the sun for Mars at one o'clock, and the show looks from it at Mars. The other
+// system has just its sun.
+data Rows { sol: TestSystem, mars: Int, ship: Int, show: Int, other: TestSystem }
+
+fn add_rows() -> Rows {
   sol = add_system()
   mars = sol.add(body_json("Mars", "planet", 5, orbit_json(sol.sun)))
   arrival = transfer_json(at("01:00:00"), orbit_json(mars))
   ship = sol.add(body_json("Ship", "spacecraft", 1, orbit_json(sol.sun), [arrival]))
-  _ = sol.add_show([new_cue(epoch, ship, mars)])
-  _ = add_system("Other")
+  show = sol.add_show([new_cue(epoch, ship, mars)])
+  Rows { sol, mars, ship, show, other: add_system("Other") }
 }
 
 test "the database refuses a cue that names a body that's gone, or another system's" {
   with_server(() => {
-    add_rows()
-    expect refusal("update cue set from_id = 4") == foreign_key_violation
-    expect refusal("update cue set target_id = 4") == foreign_key_violation
-    expect refusal("update show set system_id = 2") == foreign_key_violation
+    Rows { sol, mars, ship, other, .. } = add_rows()
+    expect refusal("update cue set from_id = {other.sun}") == foreign_key_violation
+    expect refusal("update cue set target_id = {other.sun}") == foreign_key_violation
+    expect refusal("update show set system_id = {other.id}") == foreign_key_violation
     expect refusal("update cue set target_id = from_id") == check_violation
 
     // With the orbits gone, only the cue holds its two bodies.
     expect refusal("delete from orbit") is none
-    expect refusal("delete from body where id = 2") == foreign_key_violation
-    expect refusal("delete from body where id = 3") == foreign_key_violation
-    expect refusal("delete from body where id = 1") is none
+    expect refusal("delete from body where id = {mars}") == foreign_key_violation
+    expect refusal("delete from body where id = {ship}") == foreign_key_violation
+    expect refusal("delete from body where id = {sol.sun}") is none
   })
 }
 
 test "the database refuses a second center, two parents at once, or a parent that isn't there" {
   with_server(() => {
-    add_rows()
-    expect refusal("update body set kind = 'central' where id = 2") == unique_violation
+    Rows { sol, mars, ship, other, .. } = add_rows()
+    expect refusal("update body set kind = 'central' where id = {mars}") == unique_violation
     expect refusal("update orbit set starts_at = null") == unique_violation
-    expect refusal("update orbit set starts_at = now() where body_id = 3") == unique_violation
-    expect refusal("update orbit set parent_id = 4") == foreign_key_violation
-    expect refusal("update orbit set body_id = 4 where body_id = 2") == foreign_key_violation
-    expect refusal("delete from body where id = 1") == foreign_key_violation
+    expect refusal("update orbit set starts_at = now() where body_id = {ship}") == unique_violation
+    expect refusal("update orbit set parent_id = {other.sun}") == foreign_key_violation
+    expect refusal("update orbit set body_id = {other.sun} where body_id = {mars}")
+      == foreign_key_violation
+    expect refusal("delete from body where id = {sol.sun}") == foreign_key_violation
   })
 }
 
 test "the database refuses a time outside the years 0 to 9999" {
   with_server(() => {
-    add_rows()
+    _ = add_rows()
     for time in ["0002-12-31 23:59:59.999999Z BC", "10000-01-01 00:00Z"] {
       expect refusal("update system set epoch = {time}::text::timestamptz") == check_violation
       expect refusal("update cue set at = {time}::text::timestamptz") == check_violation
@@ -79,7 +82,7 @@ test "the database refuses a time outside the years 0 to 9999" {
 
 test "the database refuses a hold or a zoom that's out of range" {
   with_server(() => {
-    add_rows()
+    _ = add_rows()
     expect refusal("update cue set hold_seconds = -1") == check_violation
     expect refusal("update cue set hold_seconds = 7201") == check_violation
     expect refusal("update cue set at = '9999-12-31 23:59:58Z', hold_seconds = 2")
@@ -131,13 +134,13 @@ test "a show that was saved before there were holds and zooms has none, and keep
 
 test "a loop that another program saved stops other changes, and a curator can mend it" {
   with_server(() => {
-    add_rows()
-    expect refusal("update orbit set parent_id = 3 where body_id = 2") is none
+    Rows { sol, mars, ship, show, .. } = add_rows()
+    expect refusal("update orbit set parent_id = {ship} where body_id = {mars}") is none
 
-    venus = body_json("Venus", "planet", 5, orbit_json(1))
-    expect admin().post("/systems/1/bodies", venus).text_at("error")
-      == "Body 2 would be in a loop of parents at 2030-01-01T01:00:00.000Z."
-    expect admin().put("/systems/1/bodies/2", venus).status() == 200
-    expect admin().get("/shows/1/check").status() == 200
+    venus = body_json("Venus", "planet", 5, orbit_json(sol.sun))
+    expect admin().post("{sol.path()}/bodies", venus).text_at("error")
+      == "Body {mars} would be in a loop of parents at 2030-01-01T01:00:00.000Z."
+    expect sol.replace(mars, venus).status() == 200
+    expect admin().get("/shows/{show}/check").status() == 200
   })
 }

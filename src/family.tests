@@ -8,66 +8,67 @@ import ./fixtures {
 
 with scenarios, Keys, keys.KeyChecks = fixtures.server_keys()
 
-const jupiter = 2
-const io = 3
-const europa = 4
-const lander = 5
-const mars = 6
-const phobos = 7
+data Sol {
+  system: TestSystem,
+  sun: Int,
+  jupiter: Int,
+  io: Int,
+  europa: Int,
+  lander: Int,
+  mars: Int,
+  phobos: Int,
+}
 
-// It has to be the first system that's added, so that its bodies have those ids.
-fn add_sol() -> TestSystem {
-  sol = add_system()
-  for (id, name, kind, parent) in [
-    (jupiter, "Jupiter", "planet", sol.sun),
-    (io, "Io", "moon", jupiter),
-    (europa, "Europa", "moon", jupiter),
-    (lander, "Lander", "spacecraft", europa),
-    (mars, "Mars", "planet", sol.sun),
-    (phobos, "Phobos", "moon", mars),
-  ] {
-    expect sol.add(body_json(name, kind, 1, orbit_json(parent))) == id
-  }
-
-  sol
+fn add_sol() -> Sol {
+  system = add_system()
+  jupiter = system.add(body_json("Jupiter", "planet", 1, orbit_json(system.sun)))
+  io = system.add(body_json("Io", "moon", 1, orbit_json(jupiter)))
+  europa = system.add(body_json("Europa", "moon", 1, orbit_json(jupiter)))
+  lander = system.add(body_json("Lander", "spacecraft", 1, orbit_json(europa)))
+  mars = system.add(body_json("Mars", "planet", 1, orbit_json(system.sun)))
+  phobos = system.add(body_json("Phobos", "moon", 1, orbit_json(mars)))
+  Sol { system, sun: system.sun, jupiter, io, europa, lander, mars, phobos }
 }
 
 fn TestSystem.family(self, id: Int) -> Text { "{@path()}/bodies/{id}/family" }
-fn TestSystem.delete_family(self, id: Int) -> Reply { admin().delete(@family(id)) }
+fn Sol.delete_family(self, id: Int) -> Reply { admin().delete(@system.family(id)) }
 
 fn names_at(reply: Reply, list: Str) -> List<Text> {
   List.filled_by(reply.int_at("{list}.size"), i => reply.text_at("{list}.{i}.name"))
 }
 
-fn TestSystem.names(self) -> List<Text> { names_at(admin().get(@path()), "bodies") }
+fn Sol.names(self) -> List<Text> { names_at(admin().get(@system.path()), "bodies") }
 fn deleted(reply: Reply) -> List<Text> { names_at(reply, "deleted") }
 fn is_in_use(reply: Reply) -> Bool { reply.status() == 409 and reply.text_at("code") == "in_use" }
 
 test "a planet goes with its moons and their craft, and the rest stay as they were" {
   with_server(() => {
     sol = add_sol()
-    before = admin().get(sol.path())
+    before = admin().get(sol.system.path())
 
-    reply = add_account("cora", "curator").delete(sol.family(jupiter))
+    reply = add_account("cora", "curator").delete(sol.system.family(sol.jupiter))
     expect reply.status() == 200
     expect reply.json_at("deleted")
-      == `[{"id":2,"name":"Jupiter"},{"id":3,"name":"Io"},{"id":4,"name":"Europa"},{"id":5,"name":"Lander"}]`
+      == """
+        [\{"id":{sol.jupiter},"name":"Jupiter"},\{"id":{sol.io},"name":"Io"},
+        \{"id":{sol.europa},"name":"Europa"},\{"id":{sol.lander},"name":"Lander"}]
+        """.replace("\n", "")
 
     kept = [0, 5, 6].map(i => before.json_at("bodies.{i}"))
-    expect admin().get(sol.path()).json_at("bodies") == "[{kept.join(",")}]"
-    expect admin().get("{sol.path()}/bodies/{io}").status() == 404
-    expect sol.delete_family(jupiter).status() == 404
+    expect admin().get(sol.system.path()).json_at("bodies") == "[{kept.join(",")}]"
+    expect admin().get("{sol.system.path()}/bodies/{sol.io}").status() == 404
+    expect sol.delete_family(sol.jupiter).status() == 404
 
-    new_io = body_json("Io", "moon", 1, orbit_json(mars))
-    expect admin().post("{sol.path()}/bodies", new_io).status() == 201
+    new_io = body_json("Io", "moon", 1, orbit_json(sol.mars))
+    expect admin().post("{sol.system.path()}/bodies", new_io).status() == 201
   })
 }
 
 test "a body with no moons is a family of one, and a family's parent stays" {
   with_server(() => {
     sol = add_sol()
-    expect deleted(sol.delete_family(io)) == ["Io"]
-    expect deleted(sol.delete_family(europa)) == ["Europa", "Lander"]
+    expect deleted(sol.delete_family(sol.io)) == ["Io"]
+    expect deleted(sol.delete_family(sol.europa)) == ["Europa", "Lander"]
     expect sol.names() == ["Sun", "Jupiter", "Mars", "Phobos"]
   })
 }
@@ -75,23 +76,24 @@ test "a body with no moons is a family of one, and a family's parent stays" {
 test "a family is listed by id, even where a moon is older than what it circles" {
   with_server(() => {
     sol = add_sol()
-    expect sol.replace(io, body_json("Io", "moon", 1, orbit_json(phobos))).status() == 200
-    expect deleted(sol.delete_family(mars)) == ["Io", "Mars", "Phobos"]
+    expect sol.system.replace(sol.io, body_json("Io", "moon", 1, orbit_json(sol.phobos))).status()
+      == 200
+    expect deleted(sol.delete_family(sol.mars)) == ["Io", "Mars", "Phobos"]
   })
 }
 
 // Has Lander start around Europa, and move to this parent.
-fn TestSystem.send_lander(self, parent: Int, time: Str = "2030-01-04T00:00:00Z") {
+fn Sol.send_lander(self, parent: Int, time: Str = "2030-01-04T00:00:00Z") {
   transfer = transfer_json(time, orbit_json(parent))
-  craft = body_json("Lander", "spacecraft", 1, orbit_json(europa), [transfer])
-  expect @replace(lander, craft).status() == 200
+  craft = body_json("Lander", "spacecraft", 1, orbit_json(@europa), [transfer])
+  expect @system.replace(@lander, craft).status() == 200
 }
 
 test "a craft goes with the family that it starts in, whether it then leaves or stays" {
   with_server(() => {
     sol = add_sol()
-    sol.send_lander(each(sol.sun, phobos, europa))
-    expect deleted(sol.delete_family(europa)) == ["Europa", "Lander"]
+    sol.send_lander(each(sol.sun, sol.phobos, sol.europa))
+    expect deleted(sol.delete_family(sol.europa)) == ["Europa", "Lander"]
     expect sol.names() == ["Sun", "Jupiter", "Io", "Mars", "Phobos"]
   })
 }
@@ -99,14 +101,14 @@ test "a craft goes with the family that it starts in, whether it then leaves or 
 test "a presenter, the central body, another system and a single delete are all refused" {
   with_server(() => {
     (sol, cora) = (add_sol(), add_account("cora", "curator"))
-    before = admin().get(sol.path()).body
+    before = admin().get(sol.system.path()).body
 
-    expect add_account("pat", "presenter").delete(sol.family(jupiter)).status() == 403
-    expect is_in_use(cora.delete(sol.family(sol.sun)))
-    expect cora.delete(add_system("Other").family(jupiter)).status() == 404
-    expect cora.delete("/systems/99/bodies/{jupiter}/family").status() == 404
-    expect is_in_use(cora.delete("{sol.path()}/bodies/{jupiter}"))
-    expect admin().get(sol.path()).body == before
+    expect add_account("pat", "presenter").delete(sol.system.family(sol.jupiter)).status() == 403
+    expect is_in_use(cora.delete(sol.system.family(sol.sun)))
+    expect cora.delete(add_system("Other").family(sol.jupiter)).status() == 404
+    expect cora.delete("/systems/99/bodies/{sol.jupiter}/family").status() == 404
+    expect is_in_use(cora.delete("{sol.system.path()}/bodies/{sol.jupiter}"))
+    expect admin().get(sol.system.path()).body == before
   })
 }
 
@@ -121,52 +123,57 @@ test "a show passes once the family that hid its target has gone" {
     expect report.json_at("passes") == "false"
     expect report.text_at("cues.0.target.hidden_by.name") == "Near"
 
-    expect deleted(sol.delete_family(near)) == ["Near", "Moon"]
+    expect deleted(admin().delete(sol.family(near))) == ["Near", "Moon"]
     expect admin().get(show).body == saved
     expect admin().get("{show}/check").json_at("passes") == "true"
   })
 }
 
 test "a family stays whole while a craft from outside it ever circles one of its bodies" {
-  (host, time) = (each(mars, phobos), each("0000-01-01T00:00:00Z", "9999-12-31T23:59:59Z"))
   with_server(() => {
     sol = add_sol()
-    sol.send_lander(host, time)
-    before = admin().get(sol.path()).body
+    host = each(sol.mars, sol.phobos)
+    sol.send_lander(host, each("0000-01-01T00:00:00Z", "9999-12-31T23:59:59Z"))
+    before = admin().get(sol.system.path()).body
 
-    refused = sol.delete_family(mars)
+    refused = sol.delete_family(sol.mars)
     expect is_in_use(refused)
     expect refused.text_at("error")
-      == "Body {lander} transfers to body {host}, from outside the family."
-    expect admin().get(sol.path()).body == before
+      == "Body {sol.lander} transfers to body {host}, from outside the family."
+    expect admin().get(sol.system.path()).body == before
 
-    expect deleted(sol.delete_family(lander)) == ["Lander"]
-    expect deleted(sol.delete_family(mars)) == ["Mars", "Phobos"]
+    expect deleted(sol.delete_family(sol.lander)) == ["Lander"]
+    expect deleted(sol.delete_family(sol.mars)) == ["Mars", "Phobos"]
   })
 }
 
 test "a family stays whole while a cue names any of its bodies" {
-  (from, target) = each((jupiter, mars), (lander, mars), (mars, lander), (io, europa))
   with_server(() => {
     sol = add_sol()
-    show = sol.add_show([new_cue(epoch, mars, phobos), new_cue(epoch, from, target)])
-    before = [sol.path(), "/shows/{show}"].map(path => admin().get(path).body)
+    (from, target) = each(
+      (sol.jupiter, sol.mars),
+      (sol.lander, sol.mars),
+      (sol.mars, sol.lander),
+      (sol.io, sol.europa),
+    )
+    show = sol.system.add_show([new_cue(epoch, sol.mars, sol.phobos), new_cue(epoch, from, target)])
+    before = [sol.system.path(), "/shows/{show}"].map(path => admin().get(path).body)
 
-    refused = sol.delete_family(jupiter)
+    refused = sol.delete_family(sol.jupiter)
     expect is_in_use(refused)
     expect refused.text_at("error") == "Show {show} has a cue that names one of the family."
-    expect [sol.path(), "/shows/{show}"].map(path => admin().get(path).body) == before
+    expect [sol.system.path(), "/shows/{show}"].map(path => admin().get(path).body) == before
 
     expect admin().delete("/shows/{show}").status() == 204
-    expect sol.delete_family(jupiter).status() == 200
+    expect sol.delete_family(sol.jupiter).status() == 200
   })
 }
 
 test "a repeat under the same key gets the first reply" {
   with_server(() => {
     (sol, client) = (add_sol(), admin().with_header("idempotency-key", "k"))
-    first = client.delete(sol.family(jupiter))
-    again = client.delete(sol.family(jupiter))
+    first = client.delete(sol.system.family(sol.jupiter))
+    again = client.delete(sol.system.family(sol.jupiter))
     expect again.status() == 200 and again.body == first.body
   })
 }
@@ -174,28 +181,29 @@ test "a repeat under the same key gets the first reply" {
 test "whatever fails, a family is deleted whole or not at all, and a retry says what went" {
   with_server(() => {
     (sol, client) = (add_sol(), admin().with_header("idempotency-key", "k"))
-    before = admin().get(sol.path()).body
+    before = admin().get(sol.system.path()).body
 
-    reply = simulate(() => client.delete(sol.family(jupiter)))
-    if reply.end is :status(200) or admin().get(sol.path()).body != before {
+    reply = simulate(() => client.delete(sol.system.family(sol.jupiter)))
+    if reply.end is :status(200) or admin().get(sol.system.path()).body != before {
       expect sol.names() == ["Sun", "Mars", "Phobos"]
     }
 
-    expect deleted(client.delete(sol.family(jupiter))) == ["Jupiter", "Io", "Europa", "Lander"]
+    expect deleted(client.delete(sol.system.family(sol.jupiter)))
+      == ["Jupiter", "Io", "Europa", "Lander"]
     expect sol.names() == ["Sun", "Mars", "Phobos"]
   })
 }
 
 // Sends a request just as Jupiter's family is deleted. Returns its reply, and then the deletion's.
-fn TestSystem.race(self, method: Str, path: Str, body: Str) -> (Reply, Reply) {
-  other = admin().new_request(method, "{@path()}/{path}", body)
-  simulate(only: [], () => tasks.all(() => other.send(), () => @delete_family(jupiter)))
+fn Sol.race(self, method: Str, path: Str, body: Str) -> (Reply, Reply) {
+  other = admin().new_request(method, "{@system.path()}/{path}", body)
+  simulate(only: [], () => tasks.all(() => other.send(), () => @delete_family(@jupiter)))
 }
 
 test "a moon that's added just as its family is deleted goes with it, or is refused" {
   with_server(() => {
     sol = add_sol()
-    (added, reply) = sol.race("POST", "bodies", body_json("New", "moon", 1, orbit_json(io)))
+    (added, reply) = sol.race("POST", "bodies", body_json("New", "moon", 1, orbit_json(sol.io)))
     expect added.status() == if deleted(reply).has("New") { 201 } else { 400 }
     expect sol.names() == ["Sun", "Mars", "Phobos"]
   })
@@ -204,20 +212,22 @@ test "a moon that's added just as its family is deleted goes with it, or is refu
 test "a moon that's moved out just as its family is deleted stays, or is already gone" {
   with_server(() => {
     sol = add_sol()
-    (moved, reply) = sol.race("PUT", "bodies/{io}", body_json("Io", "moon", 1, orbit_json(mars)))
+    (moved, reply) =
+      sol.race("PUT", "bodies/{sol.io}", body_json("Io", "moon", 1, orbit_json(sol.mars)))
     expect moved.status() == if deleted(reply).has("Io") { 404 } else { 200 }
     expect sol.names().has("Io") == (moved.status() == 200)
   })
 }
 
 test "when a family is deleted just as a cue or a craft comes to need it, one of them is refused" {
-  visit = transfer_json(at("01:00:00"), orbit_json(io))
-  (path, body) = each(
-    ("shows", show_json("Tour", [new_cue(epoch, mars, io)])),
-    ("bodies", body_json("Ship", "spacecraft", 1, orbit_json(mars), [visit])),
-  )
   with_server(() => {
-    (added, reply) = add_sol().race("POST", path, body)
+    sol = add_sol()
+    visit = transfer_json(at("01:00:00"), orbit_json(sol.io))
+    (path, body) = each(
+      ("shows", show_json("Tour", [new_cue(epoch, sol.mars, sol.io)])),
+      ("bodies", body_json("Ship", "spacecraft", 1, orbit_json(sol.mars), [visit])),
+    )
+    (added, reply) = sol.race("POST", path, body)
     expect (added.status() == 201 and is_in_use(reply))
       or (added.status() == 400 and deleted(reply).size == 4)
   })
@@ -225,7 +235,8 @@ test "when a family is deleted just as a cue or a craft comes to need it, one of
 
 test "when a family and one within it are deleted at once, each body is reported once" {
   with_server(() => {
-    (inner, outer) = add_sol().race("DELETE", "bodies/{europa}/family", "")
+    sol = add_sol()
+    (inner, outer) = sol.race("DELETE", "bodies/{sol.europa}/family", "")
     if inner.status() == 404 {
       expect deleted(outer) == ["Jupiter", "Io", "Europa", "Lander"]
     } else {

@@ -128,12 +128,62 @@ pub fn TestSystem.add_show(self, cues: [TestCue]) -> Int {
   admin().post("{@path()}/shows", show_json("Tour", cues)).int_at("id")
 }
 
-// As system 1. From body 2, body 3 is behind the sun at every odd second.
-pub fn add_blinker() {
-  sol = add_system("Blinker", sun_km: 10)
-  _ = sol.add(body_json("A", "planet", 1, orbit_json(sol.sun, km: 100, seconds: 1_000_000_000_000)))
-  _ = sol.add(body_json("B", "planet", 1, orbit_json(sol.sun, km: 50, seconds: 2)))
+// ## Sample systems
+
+// From the eye, the target is behind the sun at every odd second.
+pub data Blinker { system: TestSystem, eye: Int, target: Int }
+
+pub fn add_blinker() -> Blinker {
+  system = add_system("Blinker", sun_km: 10)
+  still = orbit_json(system.sun, km: 100, seconds: 1_000_000_000_000)
+  eye = system.add(body_json("A", "planet", 1, still))
+  target = system.add(body_json("B", "planet", 1, orbit_json(system.sun, km: 50, seconds: 2)))
+  Blinker { system, eye, target }
 }
+
+fn add_sun_and_earth(name: Str) -> (TestSystem, Int) {
+  system = add_system(name, sun_km: 696_000)
+  year = orbit_json(system.sun, km: 149_600_000, seconds: 31_558_150)
+  (system, system.add(body_json("Earth", "planet", 6371, year)))
+}
+
+pub data ReadmeSystem { system: TestSystem, sun: Int, earth: Int, moon: Int, probe: Int }
+
+pub fn add_readme_system() -> ReadmeSystem {
+  (system, earth) = add_sun_and_earth("Eclipse")
+  month = orbit_json(earth, km: 363_300, degrees: 180, seconds: 2_360_592)
+  moon = system.add(body_json("Moon", "moon", 1737, month))
+
+  parking = orbit_json(earth, km: 6771, seconds: 5550)
+  arrival = transfer_json("2030-01-04T00:00:00Z", orbit_json(moon, km: 1837, seconds: 7060))
+  probe = system.add(body_json("Probe", "spacecraft", 0.002, parking, [arrival]))
+  ReadmeSystem { system, sun: system.sun, earth, moon, probe }
+}
+
+// A time within an hour of its eclipse, which is at the epoch.
+pub fn near_eclipse(time_of_day: Str) -> Text {
+  if time_of_day.starts_with("23") { "2029-12-31T{time_of_day}Z" } else { at(time_of_day) }
+}
+
+// The README's Sun and Earth, with an observatory on the Earth's surface.
+pub data ObservatorySystem { system: TestSystem, sun: Int, earth: Int, observatory: Int }
+
+pub fn add_observatory_system() -> ObservatorySystem {
+  (system, earth) = add_sun_and_earth("Observatory")
+  observatory = system.add(observatory_json(daily_orbit(earth, km: 6371)))
+  ObservatorySystem { system, sun: system.sun, earth, observatory }
+}
+
+// It goes round the Earth in a day, starting with the Sun overhead.
+pub fn daily_orbit(earth: Int, km: Kilometers) -> Text {
+  orbit_json(earth, km, degrees: 180, seconds: 86_400)
+}
+
+pub fn observatory_json(orbit: Str, transfers: [Text] = []) -> Text {
+  body_json("Observatory", "spacecraft", 0.01, orbit, transfers)
+}
+
+// ## Every write
 
 pub const write_routes = 12
 
@@ -168,36 +218,7 @@ pub fn every_row() -> List<List<Text?>> {
     """)
 }
 
-// ## The README's system
-// It has to be the first that's added, so that its bodies have these ids.
-
-pub const sun_id = 1
-pub const earth_id = 2
-pub const moon_id = 3
-pub const probe_id = 4
-
-fn add_sun_and_earth() -> TestSystem {
-  sol = add_system(sun_km: 696_000)
-  year = orbit_json(sol.sun, km: 149_600_000, seconds: 31_558_150)
-  _ = sol.add(body_json("Earth", "planet", 6371, year))
-  sol
-}
-
-pub fn add_readme_system() -> TestSystem {
-  sol = add_sun_and_earth()
-  month = orbit_json(earth_id, km: 363_300, degrees: 180, seconds: 2_360_592)
-  _ = sol.add(body_json("Moon", "moon", 1737, month))
-
-  parking = orbit_json(earth_id, km: 6771, seconds: 5550)
-  arrival = transfer_json("2030-01-04T00:00:00Z", orbit_json(moon_id, km: 1837, seconds: 7060))
-  expect sol.add(body_json("Probe", "spacecraft", 0.002, parking, [arrival])) == probe_id
-  sol
-}
-
-// A time within an hour of its eclipse, which is at the epoch.
-pub fn near_eclipse(time_of_day: Str) -> Text {
-  if time_of_day.starts_with("23") { "2029-12-31T{time_of_day}Z" } else { at(time_of_day) }
-}
+// ## Replies
 
 // Describes each of a list of stretches, as in "23:59:08 to 00:00:52 behind Moon".
 pub fn stretches_at(reply: Reply, path: Str) -> List<Text> {
@@ -211,24 +232,4 @@ pub fn stretches_at(reply: Reply, path: Str) -> List<Text> {
     if reply.json_at("{path}.{i}.is_too_small") != "false" { words += " too small" }
     words
   })
-}
-
-// ## An observatory on the Earth
-// This system has the README's Sun and Earth, and has to be the first too.
-
-pub const observatory_id = 3
-
-// It goes round the Earth in a day, starting with the Sun overhead.
-pub fn daily_orbit(km: Kilometers) -> Text {
-  orbit_json(earth_id, km, degrees: 180, seconds: 86_400)
-}
-
-pub fn observatory_json(orbit_km: Kilometers, transfers: [Text] = []) -> Text {
-  body_json("Observatory", "spacecraft", 0.01, daily_orbit(orbit_km), transfers)
-}
-
-pub fn add_observatory_system() -> TestSystem {
-  sol = add_sun_and_earth()
-  expect sol.add(observatory_json(6371)) == observatory_id
-  sol
 }

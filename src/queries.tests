@@ -1,8 +1,8 @@
 import keys
 import server/scenarios { Call, Reply, anonymous }
 import ./fixtures {
-  add_account, add_observatory_system, admin, earth_id, epoch, every_row, every_write, sun_id,
-  with_server, write_routes,
+  add_account, add_observatory_system, admin, epoch, every_row, every_write, with_server,
+  write_routes,
 }
 
 with scenarios, Keys, keys.KeyChecks = fixtures.server_keys()
@@ -14,7 +14,8 @@ fn is_refused_for(reply: Reply, name: Str) -> Bool {
 test "a timeline refuses a slip in the name of its least size" {
   with_server(() => {
     sol = add_observatory_system()
-    path = "{sol.path()}/timeline?from={earth_id}&target={sun_id}&start={epoch}&end={epoch}"
+    path =
+      "{sol.system.path()}/timeline?from={sol.earth}&target={sol.sun}&start={epoch}&end={epoch}"
     expect is_refused_for(admin().get("{path}&min_size=1"), "min_size")
     expect admin().get("{path}&min_size_degrees=1").json_at("stretches.0.is_too_small") == "true"
   })
@@ -23,10 +24,10 @@ test "a timeline refuses a slip in the name of its least size" {
 test "a family isn't deleted by a request that asks for a dry run" {
   with_server(() => {
     sol = add_observatory_system()
-    path = "{sol.path()}/bodies/{earth_id}/family?dry_run=true"
+    path = "{sol.system.path()}/bodies/{sol.earth}/family?dry_run=true"
     expect is_refused_for(admin().delete(path), "dry_run")
     expect anonymous().delete(path).status() == 401
-    expect admin().get(sol.path()).int_at("bodies.size") == 3
+    expect admin().get(sol.system.path()).int_at("bodies.size") == 3
   })
 }
 
@@ -59,7 +60,7 @@ const names: Str =
 // This finds each route by itself, including any that's added later.
 test "every route refuses just the names that it doesn't take, and a stranger first" {
   with_server(() => {
-    _ = add_observatory_system().add_show([])
+    _ = add_observatory_system().system.add_show([])
     for (method, pattern) in scenarios.served_routes() {
       if pattern == "/healthz" { continue }
 

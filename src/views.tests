@@ -1,8 +1,8 @@
 import keys
 import server/scenarios { Reply }
 import ./fixtures {
-  TestSystem, add_observatory_system, add_system, admin, at, body_json, observatory_id, orbit_json,
-  transfer_json, with_server,
+  TestSystem, add_observatory_system, add_system, admin, at, body_json, orbit_json, transfer_json,
+  with_server,
 }
 
 with scenarios, Keys, keys.KeyChecks = fixtures.server_keys()
@@ -93,7 +93,8 @@ test "from a radius above it, Mars is just 60 degrees across, and so isn't too s
 
 test "from its surface, the Earth is about 180 degrees across, and doesn't hide the noon Sun" {
   with_server(() => {
-    seen = view(add_observatory_system(), observatory_id, "00:00:06")
+    sol = add_observatory_system()
+    seen = view(sol.system, sol.observatory, "00:00:06")
     expect seen.json_at("bodies.0.hidden_by") == "null"
     expect seen.json_at("bodies.1.size_degrees").to_float() is some(size) and 179.9 <= size <= 180.0
   })
