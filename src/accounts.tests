@@ -4,16 +4,29 @@ import server/db { Schema }
 import server/scenarios { Reply, TestClient, anonymous, start }
 import server/test_db
 import ./database { Migrations }
-import ./fixtures { account_json, admin, with_server, with_token }
+import ./fixtures { account_json, admin, is_conflict, with_server, with_token }
 import ./main
 
 with scenarios, Keys, keys.KeyChecks = fixtures.server_keys()
+
+test "only admins hand out tokens, and a new token ends the last one" {
+  with_server(() => {
+    cora = fixtures.add_account("cora", "curator")
+    for client in [cora, fixtures.add_account("pat", "presenter")] {
+      expect client.post("/accounts/2/token", "").status() == 403
+      expect client.post("/accounts", account_json("eve", "admin")).status() == 403
+    }
+
+    expect admin().post("/accounts/2/token", "").status() == 201
+    expect cora.post("/accounts/2/token", "").status() == 401
+  })
+}
 
 test "account 1 can't be given a token, and ADMIN_TOKEN still works" {
   with_server(() => {
     for client in [admin(), fixtures.add_account("ada", "admin")] {
       refused = client.post("/accounts/1/token", "")
-      expect refused.status() == 409 and refused.text_at("code") == "fixed_token"
+      expect is_conflict(refused, "fixed_token")
       expect refused.text_at("error").contains("change ADMIN_TOKEN")
     }
 

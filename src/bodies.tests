@@ -2,7 +2,8 @@ import keys
 import tasks
 import server/scenarios { kill, start }
 import ./fixtures {
-  add_account, add_system, admin, at, body_json, orbit_json, transfer_json, with_server,
+  add_account, add_system, admin, at, body_json, is_conflict, is_refused_for, orbit_json,
+  transfer_json, with_server,
 }
 
 with scenarios, Keys, keys.KeyChecks = fixtures.server_keys()
@@ -47,11 +48,11 @@ test "a body that makes no sense is refused, and the reply names the field" {
       ),
     ] {
       refused = admin().post("{sol.path()}/bodies", body)
-      expect refused.status() == 400 and refused.text_at("field") == field
+      expect is_refused_for(refused, field)
     }
 
     taken = admin().post("{sol.path()}/bodies", body_json("Sun", "planet", 1, good))
-    expect taken.text_at("code") == "name_taken"
+    expect is_conflict(taken, "name_taken")
     expect admin().get(sol.path()).int_at("bodies.size") == 1
     expect admin().get("{sol.path()}/bodies/{other.sun}").status() == 404
   })
@@ -82,14 +83,14 @@ test "a change that makes a loop at any moment is refused, and leaves no trace" 
     expect sol.replace(ship, craft("Ark", ship)).text_at("error")
       == "Body {ship} would be in a loop of parents from the start."
     early = sol.replace(ship, craft("Ark", sol.sun, [("01:59:59.999999", probe)]))
-    expect early.status() == 409 and early.text_at("code") == "loop"
+    expect is_conflict(early, "loop")
     expect early.text_at("error").contains("at 2030-01-01T01:59:59.999999Z")
     expect admin().get(sol.path()).body == before
 
     expect sol.replace(ship, craft("Ark", sol.sun, [("02:00:00", probe)])).text_at("name") == "Ark"
 
     // Now the probe's transfer is all that prevents a loop.
-    expect sol.replace(probe, craft("Probe", ship)).text_at("code") == "loop"
+    expect is_conflict(sol.replace(probe, craft("Probe", ship)), "loop")
   })
 }
 
@@ -111,8 +112,7 @@ test "the central body can be renamed, but stays central" {
     mars = sol.add(body_json("Mars", "planet", 5, orbit_json(sol.sun)))
     expect sol.replace(sol.sun, body_json("Helios", "central", 7, "null")).text_at("name")
       == "Helios"
-    expect sol.replace(sol.sun, body_json("Mars", "central", 7, "null")).text_at("code")
-      == "name_taken"
+    expect is_conflict(sol.replace(sol.sun, body_json("Mars", "central", 7, "null")), "name_taken")
     expect sol.replace(sol.sun, body_json("Sun", "central", 7, orbit_json(mars))).status() == 400
     expect sol.replace(sol.sun, craft("Sun", mars)).status() == 400
     expect sol.replace(mars, body_json("Mars", "central", 5, "null")).status() == 400
@@ -126,7 +126,7 @@ test "a body can't be deleted while anything ever circles it" {
     (first, later) = (sol.add(craft("First", sol.sun)), sol.add(craft("Later", sol.sun)))
     probe = sol.add(craft("Probe", first, [("02:00:00", later)]))
     for id in [sol.sun, first, later] {
-      expect admin().delete("{sol.path()}/bodies/{id}").text_at("code") == "in_use"
+      expect is_conflict(admin().delete("{sol.path()}/bodies/{id}"), "in_use")
     }
 
     expect admin().delete("{add_system("Other").path()}/bodies/{probe}").status() == 404
@@ -134,6 +134,6 @@ test "a body can't be deleted while anything ever circles it" {
       expect admin().delete("{sol.path()}/bodies/{id}").status() == 204
     }
 
-    expect admin().delete("{sol.path()}/bodies/{sol.sun}").text_at("code") == "in_use"
+    expect is_conflict(admin().delete("{sol.path()}/bodies/{sol.sun}"), "in_use")
   })
 }

@@ -1,8 +1,8 @@
 import keys
 import server/scenarios { Reply }
 import ./fixtures {
-  account_json, add_account, add_system, admin, body_json, new_cue, orbit_json, show_json,
-  system_change_json, system_json, transfer_json, with_server,
+  account_json, add_account, add_system, admin, body_json, is_refused_for, new_cue, orbit_json,
+  show_json, system_change_json, system_json, transfer_json, with_server,
 }
 
 with scenarios, Keys, keys.KeyChecks = fixtures.server_keys()
@@ -56,9 +56,7 @@ test "every route refuses a time outside those years, and names its field" {
       "0000-01-01T00:00:00+01:00",
       "9999-12-31T23:59:60Z",
     ] {
-      for (reply, field) in send_time(time) {
-        expect reply.status() == 400 and reply.text_at("field") == field
-      }
+      for (reply, field) in send_time(time) { expect is_refused_for(reply, field) }
     }
   })
 }
@@ -79,7 +77,7 @@ test "every route refuses a name that's empty, too long or has a NUL, and names 
         (admin().post("{sol.path()}/shows", show_json(name, [])), "title"),
         (admin().put("/shows/{show}", show_json(name, [])), "title"),
       ] {
-        expect reply.status() == 400 and reply.text_at("field") == field
+        expect is_refused_for(reply, field)
       }
     }
 
@@ -96,7 +94,7 @@ test "a list goes on from a page's next, and names the field if it's given anyth
       expect admin().get("{list}?after={next}").int_at("items.0.id") == 2
 
       refused = admin().get("{list}?after=x")
-      expect refused.status() == 400 and refused.text_at("field") == "after"
+      expect is_refused_for(refused, "after")
     }
   })
 }

@@ -2,8 +2,8 @@ import keys
 import tasks
 import server/scenarios { Reply }
 import ./fixtures {
-  TestSystem, add_account, add_system, admin, at, body_json, epoch, new_cue, orbit_json, show_json,
-  transfer_json, with_server,
+  TestSystem, add_account, add_system, admin, at, body_json, epoch, is_conflict, new_cue,
+  orbit_json, show_json, transfer_json, with_server,
 }
 
 with scenarios, Keys, keys.KeyChecks = fixtures.server_keys()
@@ -39,7 +39,6 @@ fn names_at(reply: Reply, list: Str) -> List<Text> {
 
 fn Sol.names(self) -> List<Text> { names_at(admin().get(@system.path()), "bodies") }
 fn deleted(reply: Reply) -> List<Text> { names_at(reply, "deleted") }
-fn is_in_use(reply: Reply) -> Bool { reply.status() == 409 and reply.text_at("code") == "in_use" }
 
 test "a planet goes with its moons and their craft, and the rest stay as they were" {
   with_server(() => {
@@ -104,10 +103,10 @@ test "a presenter, the central body, another system and a single delete are all 
     before = admin().get(sol.system.path()).body
 
     expect add_account("pat", "presenter").delete(sol.system.family(sol.jupiter)).status() == 403
-    expect is_in_use(cora.delete(sol.system.family(sol.sun)))
+    expect is_conflict(cora.delete(sol.system.family(sol.sun)), "in_use")
     expect cora.delete(add_system("Other").family(sol.jupiter)).status() == 404
     expect cora.delete("/systems/99/bodies/{sol.jupiter}/family").status() == 404
-    expect is_in_use(cora.delete("{sol.system.path()}/bodies/{sol.jupiter}"))
+    expect is_conflict(cora.delete("{sol.system.path()}/bodies/{sol.jupiter}"), "in_use")
     expect admin().get(sol.system.path()).body == before
   })
 }
@@ -137,7 +136,7 @@ test "a family stays whole while a craft from outside it ever circles one of its
     before = admin().get(sol.system.path()).body
 
     refused = sol.delete_family(sol.mars)
-    expect is_in_use(refused)
+    expect is_conflict(refused, "in_use")
     expect refused.text_at("error")
       == "Body {sol.lander} transfers to body {host}, from outside the family."
     expect admin().get(sol.system.path()).body == before
@@ -160,7 +159,7 @@ test "a family stays whole while a cue names any of its bodies" {
     before = [sol.system.path(), "/shows/{show}"].map(path => admin().get(path).body)
 
     refused = sol.delete_family(sol.jupiter)
-    expect is_in_use(refused)
+    expect is_conflict(refused, "in_use")
     expect refused.text_at("error") == "Show {show} has a cue that names one of the family."
     expect [sol.system.path(), "/shows/{show}"].map(path => admin().get(path).body) == before
 
@@ -228,7 +227,7 @@ test "when a family is deleted just as a cue or a craft comes to need it, one of
       ("bodies", body_json("Ship", "spacecraft", 1, orbit_json(sol.mars), [visit])),
     )
     (added, reply) = sol.race("POST", path, body)
-    expect (added.status() == 201 and is_in_use(reply))
+    expect (added.status() == 201 and is_conflict(reply, "in_use"))
       or (added.status() == 400 and deleted(reply).size == 4)
   })
 }

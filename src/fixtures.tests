@@ -220,6 +220,14 @@ pub fn every_row() -> List<List<Text?>> {
 
 // ## Replies
 
+pub fn is_refused_for(reply: Reply, field: Str) -> Bool {
+  reply.status() == 400 and reply.text_at("field") == field
+}
+
+pub fn is_conflict(reply: Reply, code: Str) -> Bool {
+  reply.status() == 409 and reply.text_at("code") == code
+}
+
 // Describes each of a list of stretches, as in "23:59:08 to 00:00:52 behind Moon".
 pub fn stretches_at(reply: Reply, path: Str) -> List<Text> {
   List.filled_by(reply.int_at("{path}.size"), i => {

@@ -3,24 +3,11 @@ import server/access_test { Customer }
 import server/scenarios
 import server/test_db
 import ./fixtures {
-  account_json, add_account, add_system, admin, at, body_json, epoch, held, new_cue, orbit_json,
-  show_json, transfer_json, with_server, zoomed,
+  add_account, add_system, admin, at, body_json, epoch, held, new_cue, orbit_json, show_json,
+  transfer_json, with_server, zoomed,
 }
 
 with scenarios, Keys, keys.KeyChecks = fixtures.server_keys()
-
-test "only admins hand out tokens, and a new token ends the last one" {
-  with_server(() => {
-    cora = add_account("cora", "curator")
-    for client in [cora, add_account("pat", "presenter")] {
-      expect client.post("/accounts/2/token", "").status() == 403
-      expect client.post("/accounts", account_json("eve", "admin")).status() == 403
-    }
-
-    expect admin().post("/accounts/2/token", "").status() == 201
-    expect cora.post("/accounts/2/token", "").status() == 401
-  })
-}
 
 fn set_up_team(name: Str) -> Customer {
   (curator, author) = (add_account("{name} c", "curator"), add_account("{name} a", "presenter"))

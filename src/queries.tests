@@ -1,15 +1,11 @@
 import keys
 import server/scenarios { Call, Reply, anonymous }
 import ./fixtures {
-  add_account, add_observatory_system, admin, epoch, every_row, every_write, with_server,
-  write_routes,
+  add_account, add_observatory_system, admin, epoch, every_row, every_write, is_refused_for,
+  with_server, write_routes,
 }
 
 with scenarios, Keys, keys.KeyChecks = fixtures.server_keys()
-
-fn is_refused_for(reply: Reply, name: Str) -> Bool {
-  reply.status() == 400 and reply.text_at("field") == name
-}
 
 test "a timeline refuses a slip in the name of its least size" {
   with_server(() => {

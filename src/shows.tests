@@ -2,8 +2,8 @@ import keys
 import tasks
 import server/scenarios
 import ./fixtures {
-  TestCue, add_account, add_system, admin, at, body_json, epoch, held, new_cue, orbit_json,
-  show_json, with_server, zoomed,
+  TestCue, add_account, add_system, admin, at, body_json, epoch, held, is_refused_for, new_cue,
+  orbit_json, show_json, with_server, zoomed,
 }
 
 with scenarios, Keys, keys.KeyChecks = fixtures.server_keys()
@@ -41,8 +41,8 @@ test "a cue needs two different bodies of the show's system" {
       (sol.sun, sol.sun, "cues[0].target_id"),
     ] {
       body = show_json("Tour", [new_cue(epoch, from, target)])
-      expect admin().post("{sol.path()}/shows", body).text_at("field") == field
-      expect admin().put(show, body).text_at("field") == field
+      expect is_refused_for(admin().post("{sol.path()}/shows", body), field)
+      expect is_refused_for(admin().put(show, body), field)
     }
   })
 }
@@ -89,7 +89,7 @@ test "a cue's own least size is from 0 to 360, and is only given back if it has 
     expect saved.json_at("cues.2.min_size_degrees") == "360.000000"
     for degrees in ["-0.000001", "360.000001"] {
       refused = admin().put(show, show_json("Tour", [cue, zoomed(cue, degrees)]))
-      expect refused.status() == 400 and refused.text_at("field") == "cues[1].min_size_degrees"
+      expect is_refused_for(refused, "cues[1].min_size_degrees")
     }
   })
 }
@@ -116,7 +116,7 @@ test "a show's holds may add up to 7,200 seconds, and one that's refused changes
     for (cues, field) in refusals {
       body = show_json("Longer", cues)
       for refused in [admin().put(show, body), admin().post("{sol.path()}/shows", body)] {
-        expect refused.status() == 400 and refused.text_at("field") == field
+        expect is_refused_for(refused, field)
       }
     }
 

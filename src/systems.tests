@@ -1,8 +1,8 @@
 import keys
 import server/scenarios { anonymous }
 import ./fixtures {
-  add_account, add_system, admin, at, body_json, epoch, orbit_json, system_change_json, system_json,
-  with_server,
+  add_account, add_system, admin, at, body_json, epoch, is_conflict, orbit_json, system_change_json,
+  system_json, with_server,
 }
 
 with scenarios, Keys, keys.KeyChecks = fixtures.server_keys()
@@ -13,7 +13,7 @@ test "only curators add systems, and each has its own name" {
     expect anonymous().post("/systems", system_json("Sol")).status() == 401
     expect pat.post("/systems", system_json("Sol")).status() == 403
     expect cora.post("/systems", system_json("Sol")).text_at("name") == "Sol"
-    expect cora.post("/systems", system_json("Sol")).text_at("code") == "name_taken"
+    expect is_conflict(cora.post("/systems", system_json("Sol")), "name_taken")
   })
 }
 
@@ -35,7 +35,7 @@ test "a system can be renamed, and a new epoch moves its bodies" {
     _ = sol.add(body_json("Mars", "planet", 5, orbit_json(sol.sun)))
     change = system_change_json("Home", at("01:00:00"))
     taken = system_change_json("Other", at("01:00:00"))
-    expect admin().put(sol.path(), taken).text_at("code") == "name_taken"
+    expect is_conflict(admin().put(sol.path(), taken), "name_taken")
     expect admin().put(sol.path(), change).text_at("name") == "Home"
     expect admin().put(sol.path(), change).status() == 200
 
@@ -52,7 +52,7 @@ test "a system goes with its bodies, but not while it has a show" {
     }
 
     show = sol.add_show([])
-    expect admin().delete(sol.path()).text_at("code") == "in_use"
+    expect is_conflict(admin().delete(sol.path()), "in_use")
     expect admin().delete("/shows/{show}").status() == 204
     expect admin().delete(sol.path()).status() == 204
     expect admin().get(sol.path()).status() == 404

@@ -2,7 +2,8 @@ import keys
 import server/scenarios { Reply, anonymous }
 import ./fixtures {
   Blinker, ReadmeSystem, TestSystem, add_account, add_blinker, add_observatory_system,
-  add_readme_system, add_system, admin, at, epoch, near_eclipse, stretches_at, with_server,
+  add_readme_system, add_system, admin, at, epoch, is_refused_for, near_eclipse, stretches_at,
+  with_server,
 }
 
 with scenarios, Keys, keys.KeyChecks = fixtures.server_keys()
@@ -106,7 +107,7 @@ test "a timeline's moments, times its system's bodies, may be 10,000,000 at most
     ] {
       expect blinker.watch(epoch, longest, "&step_seconds={step}").status() == 200
       refused = blinker.watch(epoch, too_long, "&step_seconds={step}")
-      expect refused.status() == 400 and refused.text_at("field") == "end"
+      expect is_refused_for(refused, "end")
       expect refused.text_at("error").contains("allows 3333333 moments")
     }
   })
@@ -146,7 +147,7 @@ test "a timeline needs an account, and names the field that's wrong" {
       ("{good}&min_size_degrees=360.000001", "min_size_degrees"),
     ] {
       refused = admin().get(wrong)
-      expect refused.status() == 400 and refused.text_at("field") == field
+      expect is_refused_for(refused, field)
     }
   })
 }

@@ -1,8 +1,8 @@
 import keys
 import server/scenarios { Reply }
 import ./fixtures {
-  TestSystem, add_observatory_system, add_system, admin, at, body_json, orbit_json, transfer_json,
-  with_server,
+  TestSystem, add_observatory_system, add_system, admin, at, body_json, is_refused_for, orbit_json,
+  transfer_json, with_server,
 }
 
 with scenarios, Keys, keys.KeyChecks = fixtures.server_keys()
@@ -104,8 +104,8 @@ test "a view needs a time, and a body of its own system" {
   with_server(() => {
     (sol, other) = (add_system(), add_system("Other"))
     expect view(sol, sol.sun, "00:00:00").int_at("bodies.size") == 0
-    expect view(sol, other.sun, "00:00:00").text_at("field") == "from"
-    expect admin().get("{sol.path()}/view?from={sol.sun}").text_at("field") == "at"
+    expect is_refused_for(view(sol, other.sun, "00:00:00"), "from")
+    expect is_refused_for(admin().get("{sol.path()}/view?from={sol.sun}"), "at")
     expect admin().get("{sol.path()}/bodies/{other.sun}/chain?at={at("00:00:00")}").status() == 404
   })
 }
