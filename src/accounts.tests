@@ -22,6 +22,12 @@ test "only admins hand out tokens, and a new token ends the last one" {
   })
 }
 
+test "there's no token for an account that doesn't exist" {
+  with_server(() => {
+    expect admin().post("/accounts/999/token", "").status() == 404
+  })
+}
+
 test "account 1 can't be given a token, and ADMIN_TOKEN still works" {
   with_server(() => {
     for client in [admin(), fixtures.add_account("ada", "admin")] {

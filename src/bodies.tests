@@ -58,6 +58,33 @@ test "a body that makes no sense is refused, and the reply names the field" {
   })
 }
 
+test "a missing parent is refused ahead of a name that's taken, and names are compared exactly" {
+  with_server(() => {
+    sol = add_system()
+    mars = body_json("Mars", "planet", 1, orbit_json(sol.sun))
+    _ = sol.add(mars)
+
+    bodies = "{sol.path()}/bodies"
+    orphan = body_json("Mars", "planet", 1, orbit_json(999))
+    expect is_refused_for(admin().post(bodies, orphan), "orbit.parent_id")
+    expect is_conflict(admin().post(bodies, mars), "name_taken")
+    expect admin().post(bodies, body_json("mars", "planet", 1, orbit_json(sol.sun))).status() == 201
+  })
+}
+
+test "transfers are compared and given back in UTC, whatever zones they're sent in" {
+  with_server(() => {
+    sol = add_system()
+    (bodies, orbit) = ("{sol.path()}/bodies", orbit_json(sol.sun))
+    both = [transfer_json("2030-01-01T02:00:00+01:00", orbit), transfer_json(at("01:00:00"), orbit)]
+    refused = admin().post(bodies, body_json("Ship", "spacecraft", 1, orbit, both))
+    expect is_refused_for(refused, "transfers")
+
+    added = admin().post(bodies, body_json("Ship", "spacecraft", 1, orbit, both[..1]))
+    expect added.status() == 201 and added.text_at("transfers.0.at") == "2030-01-01T01:00:00.000Z"
+  })
+}
+
 test "a retry doesn't add a body twice, even if a reply is lost" {
   with_server(() => {
     (sol, client) = (add_system(), admin().with_header("idempotency-key", "k"))

@@ -54,6 +54,22 @@ test "each cue is checked at its own moment, against the show's own least size" 
   })
 }
 
+test "a target that two bodies only cover together isn't hidden" {
+  with_server(() => {
+    sol = add_system()
+    a = sol.add(body_json("A", "planet", 300, orbit_json(sol.sun, km: 5000, degrees: 3)))
+    _ = sol.add(body_json("B", "planet", 300, orbit_json(sol.sun, km: 5000, degrees: 357)))
+    target = sol.add(body_json("T", "planet", 100, orbit_json(sol.sun, km: 10_000)))
+    check = "/shows/{sol.add_show([new_cue(epoch, sol.sun, target)])}/check"
+    expect admin().get(check).json_at("passes") == "true"
+
+    _ = sol.replace(a, body_json("A", "planet", 300, orbit_json(sol.sun, km: 5000, degrees: 2)))
+    report = admin().get(check)
+    expect report.json_at("passes") == "false"
+    expect report.text_at("cues.0.target.hidden_by.name") == "A"
+  })
+}
+
 test "a show with no cues passes" {
   with_server(() => {
     id = add_system().add_show([])

@@ -1,3 +1,4 @@
+import json
 import keys
 import tasks
 import server/scenarios { Reply }
@@ -165,6 +166,40 @@ test "a family stays whole while a cue names any of its bodies" {
 
     expect admin().delete("/shows/{show}").status() == 204
     expect sol.delete_family(sol.jupiter).status() == 200
+  })
+}
+
+test "a visiting craft is blamed ahead of a show, for a body and for its family alike" {
+  with_server(() => {
+    sol = add_system()
+    mars = sol.add(body_json("Mars", "planet", 1, orbit_json(sol.sun)))
+    first_orbit = orbit_json(sol.sun, km: 2000)
+    visit = transfer_json(at("01:00:00"), orbit_json(mars))
+    ship = sol.add(body_json("Ship", "spacecraft", 1, first_orbit, [visit]))
+    show = sol.add_show([new_cue(epoch, sol.sun, mars)])
+    paths = ["{sol.path()}/bodies/{mars}", sol.family(mars)]
+
+    for_ship = paths.map(path => admin().delete(path))
+    expect for_ship.all(reply => is_conflict(reply, "in_use"))
+    expect for_ship.map(reply => reply.text_at("error")) == [
+      "Body {ship} circles it.",
+      "Body {ship} transfers to body {mars}, from outside the family.",
+    ]
+
+    without_transfers = json.object()
+      .text("name", "Ship")
+      .text("kind", "spacecraft")
+      .int("radius_km", 1)
+      .raw("orbit", first_orbit)
+      .finish()
+    expect sol.replace(ship, without_transfers).int_at("transfers.size") == 0
+
+    for_show = paths.map(path => admin().delete(path))
+    expect for_show.all(reply => is_conflict(reply, "in_use"))
+    expect for_show.map(reply => reply.text_at("error")) == [
+      "Show {show} has a cue that names it.",
+      "Show {show} has a cue that names one of the family.",
+    ]
   })
 }
 

@@ -1,8 +1,8 @@
 import keys
 import server/scenarios { Call, Reply, anonymous }
 import ./fixtures {
-  add_account, add_observatory_system, admin, epoch, every_row, every_write, is_refused_for,
-  with_server, write_routes,
+  add_account, add_observatory_system, add_system, admin, body_json, epoch, every_row, every_write,
+  is_conflict, is_refused_for, orbit_json, with_server, write_routes,
 }
 
 with scenarios, Keys, keys.KeyChecks = fixtures.server_keys()
@@ -33,6 +33,30 @@ test "a name may be escaped, HEAD takes what GET does, and a role is refused fir
     expect admin().call("HEAD", "/systems?limit=1", "").status() == 200
     expect admin().call("HEAD", "/systems?size=1", "").status() == 400
     expect add_account("pat", "presenter").get("/accounts?size=1").status() == 403
+  })
+}
+
+test "a request that's refused for a name doesn't use up its idempotency key" {
+  with_server(() => {
+    (sol, client) = (add_system(), admin().with_header("idempotency-key", "k"))
+    bodies = "{sol.path()}/bodies"
+    mars = body_json("Mars", "planet", 1, orbit_json(sol.sun))
+    venus = body_json("Venus", "planet", 1, orbit_json(sol.sun))
+    expect is_refused_for(client.post("{bodies}?x=1", mars), "x")
+    for _ in 0..2 { expect client.post(bodies, mars).status() == 201 }
+    expect is_conflict(client.post(bodies, venus), "key_reused")
+
+    saved = admin().get(sol.path())
+    expect saved.int_at("bodies.size") == 2 and saved.text_at("bodies.1.name") == "Mars"
+  })
+}
+
+test "a missing route is refused first, then a name, then a missing system and then a bad page" {
+  with_server(() => {
+    expect admin().get("/nowhere?x=1").status() == 404
+    expect is_refused_for(admin().get("/systems/999/shows?x=1"), "x")
+    expect admin().get("/systems/999/shows").status() == 404
+    expect admin().get("/systems/999/shows?after=x").status() == 404
   })
 }
 

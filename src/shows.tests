@@ -1,10 +1,14 @@
 import keys
 import tasks
+import server/db { Schema }
 import server/scenarios
+import server/test_db
+import ./database { Migrations }
 import ./fixtures {
-  TestCue, add_account, add_system, admin, at, body_json, epoch, held, is_refused_for, new_cue,
-  orbit_json, show_json, with_server, zoomed,
+  TestCue, add_account, add_system, admin, at, body_json, epoch, held, is_conflict, is_refused_for,
+  new_cue, orbit_json, show_json, with_server, with_token, zoomed,
 }
+import ./main
 
 with scenarios, Keys, keys.KeyChecks = fixtures.server_keys()
 
@@ -28,6 +32,27 @@ test "everyone reads a show, but only its author or a curator changes it" {
     expect ann.put(show, show_json("Draft", [])).int_at("cues.size") == 0
     expect ann.delete(show).status() == 204
     expect ann.get(show).status() == 404 and ann.delete(show).status() == 404
+  })
+}
+
+test "the quota of shows is for one author in one system, and doesn't stop a replacement" {
+  saved: Sql = """
+    insert into account (name, role, token_hash)
+      values ('Ann', 'presenter', sha256('the token of an author at her quota'));
+    insert into system (name, epoch) values ('Sol', '2030-01-01 00:00Z');
+    insert into body (system_id, name, kind, radius_km) values (1, 'Sun', 'central', 100);
+    insert into show (system_id, author_id, title, min_size_degrees)
+      select 1, 2, 'Draft', 0 from generate_series(1, 1000)
+    """
+  test_db.run(main.main, Migrations.steps, inserts: [saved], () => {
+    (ann, tour) = (with_token("ann", "the token of an author at her quota"), show_json("Tour", []))
+    expect is_conflict(ann.post("/systems/1/shows", tour), "quota")
+    expect ann.put("/shows/1", tour).status() == 200
+    expect ann.post("{add_system("Other").path()}/shows", tour).status() == 201
+    expect add_account("bo", "presenter").post("/systems/1/shows", tour).status() == 201
+
+    expect ann.delete("/shows/1").status() == 204
+    expect ann.post("/systems/1/shows", tour).status() == 201
   })
 }
 

@@ -2,7 +2,7 @@ import keys
 import server/scenarios { anonymous }
 import ./fixtures {
   add_account, add_system, admin, at, body_json, epoch, is_conflict, orbit_json, system_change_json,
-  system_json, with_server,
+  system_json, transfer_json, with_server,
 }
 
 with scenarios, Keys, keys.KeyChecks = fixtures.server_keys()
@@ -41,6 +41,26 @@ test "a system can be renamed, and a new epoch moves its bodies" {
 
     view = admin().get("{sol.path()}/view?from={sol.sun}&at={epoch}")
     expect view.json_at("bodies.0.direction_degrees") == "270"
+  })
+}
+
+test "a new epoch doesn't move a craft that has transferred" {
+  with_server(() => {
+    sol = add_system()
+    _ = sol.add(body_json("Mars", "planet", 1, orbit_json(sol.sun)))
+    transfer = transfer_json(at("01:00:00"), orbit_json(sol.sun, km: 3000, degrees: 90))
+    _ = sol.add(body_json("Ship", "spacecraft", 1, orbit_json(sol.sun, km: 2000), [transfer]))
+    view = "{sol.path()}/view?from={sol.sun}&at={at("02:00:00")}"
+
+    before = admin().get(view)
+    expect [0, 1].map(i => before.json_at("bodies.{i}.direction_degrees")) == ["180", "180"]
+    expect before.text_at("bodies.1.hidden_by.name") == "Mars"
+
+    expect admin().put(sol.path(), system_change_json("Sol", at("01:00:00"))).status() == 200
+    after = admin().get(view)
+    expect [0, 1].map(i => after.json_at("bodies.{i}.direction_degrees")) == ["90", "180"]
+    expect after.json_at("bodies.1.distance_km") == "3000.000"
+    expect after.json_at("bodies.1.hidden_by") == "null"
   })
 }
 
