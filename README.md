@@ -130,7 +130,7 @@ They're about the places that the program works out, which are rounded to the me
 **Rounding can also decide the seconds around a rising or a setting.** A viewpoint on its parent's surface may be up to a meter above it, which lowers the horizon. That's by up to 0.03 degrees on the Earth, or about 8 seconds of a sunset. It's more on a smaller body, and up to 2.6 degrees on one whose radius is 1 km. So from its surface, a parent of radius 1 km is 175 to 180 degrees across, and one of 10 m is 131 to 180.
 
 - **In any sky that's accepted, every body has exactly one chain of parents to the central body, at every moment.** A sky is only refused for a loop if some body really has no chain at the moment that's named. The chain that's reported for a body is that chain.
-- **No route can skip the check for loops.** A route can only get at a system's bodies or orbits, to write them, in `catalog.change` or to delete the whole system, and only once it has locked that system. After each change the system is read back and checked, and if that fails the transaction is made to fail. The proof knows which functions are called, and not what their SQL does. It doesn't cover a new way to those tables that's added to src/access.stet.
+- **No route can skip the check for loops.** A route can only get at a system's bodies or orbits, to write them, in `changes.change` or to delete the whole system, and only once it has locked that system. After each change the system is read back and checked, and if that fails the transaction is made to fail. The proof knows which functions are called, and not what their SQL does. It doesn't cover a new way to those tables that's added to src/access.stet.
 - **The sky is the one that's stored.** Each body has the size, the first orbit and the transfers that are in the rows which were read, and each orbit is around the body that its row names.
 - **The bodies that are picked for deletion are just the body's family,** each once. **No body that stays ever circles one of them,** on its first orbit or after any transfer. Cues aside, a family is only refused if it's the central body's, or a craft from outside transfers to one of its bodies. The rest is only tested: that no other write slips in after the family is picked, that a cue which names one of them is found, and that just those bodies are deleted and listed.
 - **Every body is at its parent's place plus its current orbit's offset,** and the current orbit is the latest to have begun. Working out that offset, from the orbit's radius, period, angle and direction, is only tested.

@@ -7,5 +7,5 @@ limits src/main.stet
 
   // One file says which rows a statement can reach. Plain SQL can reach any.
   only src/access may use server/tables
-  only src/catalog may use src/access.bodies_to_edit, src/access.orbits_to_edit
+  only src/changes may use src/access.bodies_to_edit, src/access.orbits_to_edit
   nobody may use db.unchecked

@@ -6,6 +6,7 @@ import server/row_ids { Id }
 import server/verbs { Verbs }
 import ./access { Bearer, Bodies, Curator, Presenter, Systems }
 import ./catalog
+import ./changes
 import ./entry { Body, NewBody }
 import ./views { Named }
 
@@ -16,8 +17,8 @@ pub fn add_routes(edit router: http.Router<Bearer>) {
   // takes about half of the default CPU limit, which leaves too little for a slow machine.
   router.with(http.Options { max_body: 1 << 20, cpu: 2s }, group => {
     group.change("POST /systems/:system_id/bodies", add_body)
-    group.change("PUT /systems/:system_id/bodies/:id", catalog.replace_body)
-    group.change("DELETE /systems/:system_id/bodies/:id", catalog.delete_body)
+    group.change("PUT /systems/:system_id/bodies/:id", changes.replace_body)
+    group.change("DELETE /systems/:system_id/bodies/:id", changes.delete_body)
     group.change("DELETE /systems/:system_id/bodies/:id/family", delete_family)
   })
 }
@@ -27,7 +28,7 @@ fn show_body(reader: Presenter, edit tx: Tx, system_id: Id<Systems>, id: Id<Bodi
 }
 
 fn add_body(curator: Curator, edit tx: Tx, system_id: Id<Systems>, new: NewBody) -> Created<Body> {
-  Created(catalog.add_body(curator, edit tx, system_id, new))
+  Created(changes.add_body(curator, edit tx, system_id, new))
 }
 
 data DeletedFamily is Json { deleted: List<Named> }
@@ -42,6 +43,6 @@ fn delete_family(
   system_id: Id<Systems>,
   id: Id<Bodies>,
 ) -> DeletedFamily {
-  members = catalog.delete_family(curator, edit tx, system_id, id)
+  members = changes.delete_family(curator, edit tx, system_id, id)
   DeletedFamily { deleted: members.map(body => Named { id: body.id, name: body.name }) }
 }

@@ -12,7 +12,7 @@ import server/row_ids { Id }
 import ./access { Bearer, Role, Systems }
 import ./accounts
 import ./bodies
-import ./catalog
+import ./changes
 import ./checks
 import ./database
 import ./queries
@@ -21,13 +21,13 @@ import ./systems
 import ./timelines
 import ./views
 
-// No route can write a system's bodies or orbits except in that system's `catalog.change`, which
+// No route can write a system's bodies or orbits except in that system's `changes.change`, which
 // checks them for loops, or by deleting the whole system.
-claim before access.bodies_to_edit(_, system_id) inside catalog.change, catalog.delete_system {
+claim before access.bodies_to_edit(_, system_id) inside changes.change, changes.delete_system {
   is_only_one_locked(system_id)
 }
 
-claim before access.orbits_to_edit(_, system_id) inside catalog.change, catalog.delete_system {
+claim before access.orbits_to_edit(_, system_id) inside changes.change, changes.delete_system {
   is_only_one_locked(system_id)
 }
 

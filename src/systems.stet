@@ -7,7 +7,8 @@ import server/owned
 import server/row_ids { Id }
 import server/verbs { Verbs }
 import ./access { Bearer, Curator, Presenter, Systems }
-import ./catalog { NewCenter, System }
+import ./catalog { System }
+import ./changes { NewCenter }
 import ./entry { Body, Name, Time }
 
 pub fn add_routes(edit router: http.Router<Bearer>) {
@@ -15,7 +16,7 @@ pub fn add_routes(edit router: http.Router<Bearer>) {
   router.change("POST /systems", create_system)
   router.query("GET /systems/:system_id", show_system)
   router.change("PUT /systems/:system_id", update_system)
-  router.change("DELETE /systems/:system_id", catalog.delete_system)
+  router.change("DELETE /systems/:system_id", changes.delete_system)
 }
 
 fn list_systems(reader: Presenter, paging: owned.Wanted<100>) -> Page<System> {
@@ -35,7 +36,7 @@ fn create_system(curator: Curator, edit tx: Tx, new: NewSystem) -> Created<Whole
     """)
     else fail name_taken()
 
-  catalog.add_center(curator, edit tx, system.id, new.central_body)
+  changes.add_center(curator, edit tx, system.id, new.central_body)
   Created(show_system(curator.caller, edit tx, system.id))
 }
 
