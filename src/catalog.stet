@@ -6,8 +6,7 @@ import server/db { Tx }
 import server/row_ids { Id }
 import ./access { Bodies, Presenter, Systems }
 import ./entry { Body, Kind, Transfer }
-import ./orbit { Course, Radius }
-import ./sky { Adrift, Sky }
+import ./orbit { Radius }
 
 // A body's first orbit gives its angle at the system's epoch.
 pub data System is Json, Row { id: Id<Systems>, name: Text, epoch: Moment }
@@ -34,81 +33,6 @@ pub fn Catalog.body(self, id: Id<Bodies>) -> Body { @bodies[error.found(@positio
 // Like `position`, for an id in one of a request's fields.
 pub fn Catalog.position_for(self, field: Str, id: Id<Bodies>) -> Size {
   @position(id) else fail entry.invalid(field, "isn't a body of this system")
-}
-
-// ## The sky
-// Its bodies have the same positions as the catalog's.
-
-pub fn Catalog.sky(self) -> Sky {
-  claim @describes(result.bodies)
-
-  Sky.of(@sky_bodies()) catch _ { panic("every change to a system is checked for loops") }
-}
-
-// Each of these bodies has the size and the orbits that were entered for it.
-pub spec fn Catalog.describes(self, bodies: [sky.Body]) -> Bool {
-  bodies.size == @bodies.size and every i, entered in @bodies {
-    bodies[i].radius == entered.radius_km and @describes_course(entered, bodies[i].course)
-  }
-}
-
-pub spec fn Catalog.describes_course(self, entered: Body, course: Course?) -> Bool {
-  first = entered.orbit else return course is none
-  course is some(found)
-    and @describes_orbit(first, @system.epoch, found.first)
-    and found.transfers.size == entered.transfers.size
-    and every i, transfer in entered.transfers {
-      @describes_orbit(transfer.orbit, transfer.at, found.transfers[i])
-    }
-}
-
-pub spec fn Catalog.describes_orbit(
-  self,
-  entered: entry.Orbit,
-  since: Moment,
-  found: orbit.Orbit,
-) -> Bool {
-  found.parent < @bodies.size
-    and @bodies[found.parent].id == entered.parent_id
-    and found.radius == entered.radius_km
-    and found.period == entered.period_seconds
-    and found.angle == entered.angle_degrees
-    and found.is_clockwise == entered.is_clockwise
-    and found.since == since
-}
-
-pub fn Catalog.check_chains(self) {
-  claim succeeds == every at: Moment { sky.hangs_together(@sky_bodies(), at) }
-
-  _ = Sky.of(@sky_bodies()) catch Adrift { body, at } {
-    id = @bodies[body].id.value
-    when: error.Sentence = if at == sky.beginning_of_time { "from the start" } else { "at {at}" }
-    fail error.conflict("Body {id} would be in a loop of parents {when}.", code: "loop")
-  }
-}
-
-pub fn Catalog.sky_bodies(self) -> List<sky.Body> {
-  claim @describes(result)
-
-  @bodies.map(body => {
-    first = body.orbit else return sky.Body { radius: body.radius_km }
-    transfers = body.transfers.map(transfer => @sky_orbit(transfer.orbit, transfer.at))
-    sky.Body {
-      radius: body.radius_km,
-      course: Course { first: @sky_orbit(first, @system.epoch), transfers },
-    }
-  })
-}
-
-fn Catalog.sky_orbit(self, entered: entry.Orbit, since: Moment) -> orbit.Orbit {
-  orbit.Orbit {
-    parent: @position(entered.parent_id) else panic("a foreign key keeps a parent in its system"),
-    radius: entered.radius_km,
-    period: entered.period_seconds,
-    angle: entered.angle_degrees,
-    since,
-    is_clockwise: entered.is_clockwise,
-  }
 }
 
 // ## Reading

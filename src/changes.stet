@@ -7,6 +7,7 @@ import server/row
 import server/row_ids { Id }
 import ./access { Bodies, Curator, Systems }
 import ./catalog { Catalog, OrbitRow }
+import ./chart
 import ./entry { Body, Name, NewBody }
 import ./family
 import ./orbit { Radius }
@@ -37,7 +38,7 @@ fn change(curator: Curator, edit tx: Tx, system_id: Id<Systems>, write: Write) -
   } except [write]
 
   claim if succeeds {
-    every at: Moment { sky.hangs_together(result.sky_bodies(), at) }
+    every at: Moment { sky.hangs_together(chart.sky_bodies(result), at) }
   }
 
   // Otherwise the transaction can't commit, even if a caller catches the failure.
@@ -47,7 +48,7 @@ fn change(curator: Curator, edit tx: Tx, system_id: Id<Systems>, write: Write) -
     before = catalog.lock(curator.caller, edit tx, system_id)
     run_write(edit tx, before, write)
     after = catalog.load(curator.caller, edit tx, system_id)
-    after.check_chains()
+    chart.check_chains(after)
     after
   } catch e {
     fail tx.doom(e)

@@ -6,6 +6,7 @@ import server/row_ids { Id }
 import server/verbs { Verbs }
 import ./access { Bearer, Presenter, Shows }
 import ./catalog { Catalog }
+import ./chart
 import ./scene { MinSize, Scene }
 import ./shows { Cue, Show }
 import ./sight
@@ -53,20 +54,24 @@ fn report_on(show: Show, system: Catalog) -> Report {
   claim result.show_id == show.id and result.cues.size == show.cues.size
   claim result.passes == every checked in result.cues { checked.passes }
   claim every i, cue in show.cues {
-    identical(result.cues[i], check_cue(system, system.sky(), cue, show.min_size_degrees))
+    identical(result.cues[i], check_cue(system, chart.sky_of(system), cue, show.min_size_degrees))
   }
 
   // The brief's rule: a cue fails if a nearer body completely covers its target, at any second of
   // its hold and whatever its zoom. So does its show.
   claim every i, cue in show.cues {
     every second in 0..=cue.hold_seconds {
-      if is_covered(cue, system, Scene.of(system.sky(), cue.at + Duration.from_seconds(second))) {
+      if is_covered(
+        cue,
+        system,
+        Scene.of(chart.sky_of(system), cue.at + Duration.from_seconds(second)),
+      ) {
         not result.cues[i].passes and not result.passes
       }
     }
   }
 
-  whole_sky = system.sky()
+  whole_sky = chart.sky_of(system)
   cues = show.cues.map(cue => check_cue(system, whole_sky, cue, show.min_size_degrees))
   Report { show_id: show.id, passes: cues.all(cue => cue.passes), cues }
 }

@@ -6,6 +6,7 @@ import server/row_ids { Id }
 import server/verbs { Verbs }
 import ./access { Bearer, Bodies, Presenter, Systems }
 import ./catalog { Catalog }
+import ./chart
 import ./entry { Time }
 import ./scene { MinSize }
 import ./stretches { Gaze, Span, Step, Stretch }
@@ -90,13 +91,13 @@ fn timeline_of(system: Catalog, gaze: Gaze, span: Span) -> Timeline {
   claim result.from.is_of(system, gaze.eye) and result.target.is_of(system, gaze.target)
 
   // It has the first 1,000 stretches, and a `next` just if any moment comes after them.
-  spec wanted = gaze.follow(system.sky(), span, 1000).stretches
+  spec wanted = gaze.follow(chart.sky_of(system), span, 1000).stretches
   spec following = wanted[wanted.size - 1].last + 1
   claim result.stretches.size == wanted.size
   claim every i, stretch in wanted { result.stretches[i].is_of(system, span, stretch) }
   claim result.next == if following <= span.last { span.moment(following) } else { none }
 
-  found = gaze.follow(system.sky(), span, max_stretches).stretches
+  found = gaze.follow(chart.sky_of(system), span, max_stretches).stretches
   reached = found[found.size - 1].last
   Timeline {
     from: views.named(system, gaze.eye),

@@ -7,6 +7,7 @@ import server/row_ids { Id }
 import server/verbs { Verbs }
 import ./access { Bearer, Bodies, Presenter, Systems }
 import ./catalog { Catalog }
+import ./chart
 import ./entry { Time }
 import ./orbit { Kilometers }
 import ./scene { MinSize, Scene, Sighting }
@@ -91,10 +92,10 @@ fn view_from(system: Catalog, eye: Size, at: Moment, min_size: MinSize) -> View 
   claim result.bodies.size == system.bodies.size - 1
   claim every i, seen in result.bodies {
     target = if i < eye { i } else { i + 1 }
-    seen.is_of(system, target, Scene.of(system.sky(), at).look(eye, target, min_size))
+    seen.is_of(system, target, Scene.of(chart.sky_of(system), at).look(eye, target, min_size))
   }
 
-  now = Scene.of(system.sky(), at)
+  now = Scene.of(chart.sky_of(system), at)
   var bodies = List<Appearance>()
   for target in 0..system.bodies.size {
     invariant bodies.size == if target <= eye { target } else { target - 1 }
@@ -125,9 +126,9 @@ fn show_chain(
 fn chain_of(system: Catalog, body: Size, at: Moment) -> Chain {
   require body < system.bodies.size
 
-  spec links = system.sky().chain(body, at)
+  spec links = chart.sky_of(system).chain(body, at)
   claim result.at == at and result.chain.size == links.size
   claim every i, link in result.chain { link.is_of(system, links[i]) }
 
-  Chain { at, chain: system.sky().chain(body, at).map(link => named(system, link)) }
+  Chain { at, chain: chart.sky_of(system).chain(body, at).map(link => named(system, link)) }
 }
