@@ -13,10 +13,7 @@ import ./family
 import ./orbit { Radius }
 import ./plans
 import ./sky
-
-// Quotas for one system. See `orbit.Radius` before raising the first.
-const max_bodies = 1000
-const max_transfers = 2000
+import ./vetting
 
 pub data NewCenter is Json { name: Name, radius_km: Radius }
 
@@ -68,12 +65,7 @@ pub fn add_center(curator: Curator, edit tx: Tx, system_id: Id<Systems>, new: Ne
 
 pub fn add_body(curator: Curator, edit tx: Tx, system_id: Id<Systems>, new: NewBody) -> Body {
   after = change(curator, edit tx, system_id, (same, before) => {
-    if new.kind is :central {
-      fail entry.invalid("kind", "a system has just one central body")
-    }
-
-    check_room_for(before, new, replacing: none)
-
+    vetting.check_addition(before, new)
     id = insert_body(curator, edit same, before.system.id, new)
     set_orbits(curator, edit same, before.system.id, id, new)
   })
@@ -89,12 +81,7 @@ pub fn replace_body(
   new: NewBody,
 ) -> Body {
   after = change(curator, edit tx, system_id, (same, before) => {
-    if (before.body(id).kind is :central) != (new.kind is :central) {
-      fail entry.invalid("kind", "a system keeps its one central body")
-    }
-
-    check_room_for(before, new, replacing: id)
-
+    vetting.check_replacement(before, id, new)
     same.must_change("""
       update {access.bodies_to_edit(curator, before.system.id)}
       set name = {new.name}, kind = {new.kind}, radius_km = {new.radius_km} where id = {id}
@@ -108,14 +95,7 @@ pub fn replace_body(
 pub fn delete_body(curator: Curator, edit tx: Tx, system_id: Id<Systems>, id: Id<Bodies>) {
   plans.plan_afresh(edit tx)
   _ = change(curator, edit tx, system_id, (same, before) => {
-    if before.body(id).kind is :central {
-      fail error.conflict("The central body only goes with its system.", code: "in_use")
-    }
-
-    if before.bodies.first_where(body => body.ever_circles(id)) is some(child) {
-      fail error.conflict("Body {child.id.value} circles it.", code: "in_use")
-    }
-
+    vetting.check_deletion(before, id)
     if plans.show_naming(curator.caller, edit same, system_id, [id]) is some(show_id) {
       fail error.conflict("Show {show_id} has a cue that names it.", code: "in_use")
     }
@@ -176,27 +156,6 @@ pub fn delete_system(curator: Curator, edit tx: Tx, system_id: Id<Systems>) {
   tx.execute("delete from {access.orbits_to_edit(curator, system_id)}")
   tx.execute("delete from {access.bodies_to_edit(curator, system_id)}")
   tx.must_change("delete from {access.systems_to_edit(curator)} where id = {system_id}")
-}
-
-fn check_room_for(system: Catalog, new: NewBody, replacing: Id<Bodies>?) {
-  new.validate()
-  if new.orbit is some(first) { _ = system.position_for("orbit.parent_id", first.parent_id) }
-  for i, transfer in new.transfers {
-    _ = system.position_for("transfers[{i}].orbit.parent_id", transfer.orbit.parent_id)
-  }
-
-  others = system.bodies.filter(body => body.id != replacing)
-  if others.any(body => body.name == new.name) {
-    fail error.conflict("Another body has that name.", code: "name_taken")
-  }
-
-  if others.size >= max_bodies {
-    fail error.conflict("A system may have {max_bodies} bodies.", code: "quota")
-  }
-
-  if others.sum(body => body.transfers.size) + new.transfers.size > max_transfers {
-    fail error.conflict("A system may have {max_transfers} transfers.", code: "quota")
-  }
 }
 
 fn insert_body(curator: Curator, edit tx: Tx, system_id: Id<Systems>, new: NewBody) -> Id<Bodies> {

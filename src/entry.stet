@@ -55,7 +55,7 @@ pub fn Body.ever_circles(self, parent: Id<Bodies>) -> Bool {
 }
 
 // Makes the checks that don't depend on any other body.
-pub fn NewBody.validate(self) {
+pub fn NewBody.check_form(self) {
   if (@kind is :central) != (@orbit is none) {
     fail invalid("orbit", "is needed for every body but the central one, which can't have one")
   }

@@ -5,6 +5,7 @@ import ./access { Bodies }
 import ./catalog { Catalog }
 import ./chains { center }
 import ./entry { Body }
+import ./vetting
 
 // Returns the body's family, in the catalog's order. Fails if the rest of the sky needs any of it.
 pub fn to_delete(system: Catalog, id: Id<Bodies>) -> List<Body> {
@@ -26,12 +27,7 @@ pub fn to_delete(system: Catalog, id: Id<Bodies>) -> List<Body> {
     }
   }
 
-  head = error.found(system.position(id))
-  if head == center {
-    fail error.conflict("The central body only goes with its system.", code: "in_use")
-  }
-
-  ids = ids_of(system, head)
+  ids = ids_of(system, vetting.position_to_delete(system, id))
   for body in system.bodies {
     if not ids.has(body.id)
         and body.transfers.first_where(transfer => ids.has(transfer.orbit.parent_id))
