@@ -20,6 +20,8 @@ pub type Catalog {
   claim every i, body in @bodies { @positions.get(body.id) == i }
   claim every id, i in @positions { i < @bodies.size and @bodies[i].id == id }
 
+pub fn Catalog.id(self) -> Id<Systems> { @system.id }
+
 // Returns where the body is in `bodies`, or none if it isn't in this system.
 pub fn Catalog.position(self, id: Id<Bodies>) -> Size? {
   claim every i, body in @bodies { (result == i) == (body.id == id) }

@@ -1,11 +1,12 @@
 // Every write to a system's bodies and orbits.
 import error
 import json { Json }
+import sql
 import server/db { Tx }
 import server/marks
 import server/row
 import server/row_ids { Id }
-import ./access { Bodies, Curator, Systems }
+import ./access { Bodies, Curator, Orbits, Systems }
 import ./catalog { Catalog, OrbitRow }
 import ./chart
 import ./entry { Body, Name, NewBody }
@@ -17,12 +18,16 @@ import ./vetting
 
 pub data NewCenter is Json { name: Name, radius_km: Radius }
 
-// It's `pure` so that it can't keep the rows that it may write, for use after the check.
+// It's `pure` so that it can't keep the rows that it may write, for use after the check. Nor can
+// it edit its caller's `tx`, so it's handed that same transaction, which each calls `change_tx`.
 type Write = pure fn(edit Tx, Catalog) fails error.Error allowing marks.InTx
 
+data Changed { before: Catalog, after: Catalog }
+
 // Every write to a system's bodies or orbits is made in `write`, as the claims in main.stet say. It
-// gets the system as it was, and this returns the system as it's then stored.
-fn change(curator: Curator, edit tx: Tx, system_id: Id<Systems>, write: Write) -> Catalog {
+// gets the system as it is once that's locked, and this returns it as it was and as it's then
+// stored.
+fn change(curator: Curator, edit tx: Tx, system_id: Id<Systems>, write: Write) -> Changed {
   claim before run_write(_, _, _) { access.lock_system(id: system_id) returned _ }
 
   // After the write, the system is read back, and has no loop at any moment.
@@ -30,12 +35,12 @@ fn change(curator: Curator, edit tx: Tx, system_id: Id<Systems>, write: Write) -
     after run_write(_, _, _) returned _ {
       last catalog.load(_, _, loaded) returned saved
         and loaded == system_id
-        and identical(saved, result)
+        and identical(saved, result.after)
     }
   } except [write]
 
   claim if succeeds {
-    every at: Moment { sky.hangs_together(chart.sky_bodies(result), at) }
+    every at: Moment { sky.hangs_together(chart.sky_bodies(result.after), at) }
   }
 
   // Otherwise the transaction can't commit, even if a caller catches the failure.
@@ -46,7 +51,7 @@ fn change(curator: Curator, edit tx: Tx, system_id: Id<Systems>, write: Write) -
     run_write(edit tx, before, write)
     after = catalog.load(curator.caller, edit tx, system_id)
     chart.check_chains(after)
-    after
+    Changed { before, after }
   } catch e {
     fail tx.doom(e)
   }
@@ -58,19 +63,19 @@ fn run_write(edit tx: Tx, before: Catalog, write: Write) { write(edit tx, before
 // This is for a system that was added in the same transaction.
 pub fn add_center(curator: Curator, edit tx: Tx, system_id: Id<Systems>, new: NewCenter) {
   center = NewBody { name: new.name, kind: :central, radius_km: new.radius_km }
-  _ = change(curator, edit tx, system_id, (same, before) => {
-    _ = insert_body(curator, edit same, before.system.id, center)
+  _ = change(curator, edit tx, system_id, (change_tx, system) => {
+    _ = insert_body(curator, edit change_tx, system, center)
   })
 }
 
 pub fn add_body(curator: Curator, edit tx: Tx, system_id: Id<Systems>, new: NewBody) -> Body {
-  after = change(curator, edit tx, system_id, (same, before) => {
-    vetting.check_addition(before, new)
-    id = insert_body(curator, edit same, before.system.id, new)
-    set_orbits(curator, edit same, before.system.id, id, new)
+  changed = change(curator, edit tx, system_id, (change_tx, system) => {
+    vetting.check_addition(system, new)
+    id = insert_body(curator, edit change_tx, system, new)
+    set_orbits(curator, edit change_tx, system, id, new)
   })
 
-  after.bodies.first_where(body => body.name == new.name) else panic("it was just added")
+  changed.after.bodies.first_where(body => body.name == new.name) else panic("it was just added")
 }
 
 pub fn replace_body(
@@ -80,30 +85,28 @@ pub fn replace_body(
   id: Id<Bodies>,
   new: NewBody,
 ) -> Body {
-  after = change(curator, edit tx, system_id, (same, before) => {
-    vetting.check_replacement(before, id, new)
-    same.must_change("""
-      update {access.bodies_to_edit(curator, before.system.id)}
+  changed = change(curator, edit tx, system_id, (change_tx, system) => {
+    vetting.check_replacement(system, id, new)
+    change_tx.must_change("""
+      update {bodies_in(curator, system)}
       set name = {new.name}, kind = {new.kind}, radius_km = {new.radius_km} where id = {id}
       """)
-    set_orbits(curator, edit same, before.system.id, id, new)
+    set_orbits(curator, edit change_tx, system, id, new)
   })
 
-  after.body(id)
+  changed.after.body(id)
 }
 
 pub fn delete_body(curator: Curator, edit tx: Tx, system_id: Id<Systems>, id: Id<Bodies>) {
   plans.plan_afresh(edit tx)
-  _ = change(curator, edit tx, system_id, (same, before) => {
-    vetting.check_deletion(before, id)
-    if plans.show_naming(curator.caller, edit same, system_id, [id]) is some(show_id) {
+  _ = change(curator, edit tx, system_id, (change_tx, system) => {
+    vetting.check_deletion(system, id)
+    if plans.show_naming(curator.caller, edit change_tx, system, [id]) is some(show_id) {
       fail error.conflict("Show {show_id} has a cue that names it.", code: "in_use")
     }
 
-    delete_orbits(curator, edit same, before.system.id, id)
-    same.must_change(
-      "delete from {access.bodies_to_edit(curator, before.system.id)} where id = {id}"
-    )
+    delete_orbits(curator, edit change_tx, system, id)
+    change_tx.must_change("delete from {bodies_in(curator, system)} where id = {id}")
   })
 }
 
@@ -115,32 +118,29 @@ pub fn delete_family(
   id: Id<Bodies>,
 ) -> List<Body> {
   // Nothing is written unless the family may go, in the system as it is once that's locked.
-  claim before change(_, _, _, _) {
-    last catalog.lock(_, _, locked) returned system
-      and locked == system_id
-      and last family.to_delete(asked, head) returned _
-      and identical(asked, system)
-      and head == id
-  }
+  claim before access.orbits_to_edit(_, _) { family_may_go(system_id, id) }
+  claim before access.bodies_to_edit(_, _) { family_may_go(system_id, id) }
 
   plans.plan_afresh(edit tx)
-  members = family.to_delete(catalog.lock(curator.caller, edit tx, system_id), id)
-  ids = members.map(body => body.id)
+  Changed { before, after } = change(curator, edit tx, system_id, (change_tx, system) => {
+    ids = family.to_delete(system, id).map(body => body.id)
+    if plans.show_naming(curator.caller, edit change_tx, system, ids) is some(show_id) {
+      fail error.conflict("Show {show_id} has a cue that names one of the family.", code: "in_use")
+    }
 
-  if plans.show_naming(curator.caller, edit tx, system_id, ids) is some(show_id) {
-    fail error.conflict("Show {show_id} has a cue that names one of the family.", code: "in_use")
-  }
-
-  _ = change(curator, edit tx, system_id, (same, before) => {
-    same.execute(
-      "delete from {access.orbits_to_edit(curator, before.system.id)} where body_id = any({ids})"
-    )
-    same.execute(
-      "delete from {access.bodies_to_edit(curator, before.system.id)} where id = any({ids})"
-    )
+    change_tx.execute("delete from {orbits_in(curator, system)} where body_id = any({ids})")
+    change_tx.execute("delete from {bodies_in(curator, system)} where id = any({ids})")
   })
 
-  members
+  before.bodies.filter(body => after.position(body.id) is none)
+}
+
+spec fn family_may_go(system_id: Id<Systems>, id: Id<Bodies>) -> Bool {
+  last catalog.lock(_, _, locked) returned system
+    and locked == system_id
+    and last family.to_delete(asked, head) returned _
+    and identical(asked, system)
+    and head == id
 }
 
 // This needn't go through `change`, since it leaves no system to check.
@@ -158,20 +158,27 @@ pub fn delete_system(curator: Curator, edit tx: Tx, system_id: Id<Systems>) {
   tx.must_change("delete from {access.systems_to_edit(curator)} where id = {system_id}")
 }
 
-fn insert_body(curator: Curator, edit tx: Tx, system_id: Id<Systems>, new: NewBody) -> Id<Bodies> {
+// ## What a `Write` uses
+// These take the system that `change` handed it, and not an id. The claims in main.stet are proved
+// of each `Write` apart from its caller, so only that system is known to be the one that's locked.
+
+fn bodies_in(curator: Curator, system: Catalog) -> sql.Writable<Bodies, sql.Everyone> {
+  access.bodies_to_edit(curator, system.id())
+}
+
+fn orbits_in(curator: Curator, system: Catalog) -> sql.Writable<Orbits, sql.Everyone> {
+  access.orbits_to_edit(curator, system.id())
+}
+
+fn insert_body(curator: Curator, edit tx: Tx, system: Catalog, new: NewBody) -> Id<Bodies> {
   row.required(tx.execute_one<Id<Bodies>>("""
-    insert into {access.bodies_to_edit(curator, system_id)} (system_id, name, kind, radius_km)
-    values ({system_id}, {new.name}, {new.kind}, {new.radius_km}) returning id
+    insert into {bodies_in(curator, system)} (system_id, name, kind, radius_km)
+    values ({system.id()}, {new.name}, {new.kind}, {new.radius_km}) returning id
     """))
 }
 
-fn set_orbits(
-  curator: Curator,
-  edit tx: Tx,
-  system_id: Id<Systems>,
-  body_id: Id<Bodies>,
-  new: NewBody,
-) {
+fn set_orbits(curator: Curator, edit tx: Tx, system: Catalog, body_id: Id<Bodies>, new: NewBody) {
+  system_id = system.id()
   var rows = new.transfers.map(transfer => {
     OrbitRow { system_id, body_id, starts_at: transfer.at, orbit: transfer.orbit }
   })
@@ -180,10 +187,10 @@ fn set_orbits(
     rows.push(OrbitRow { system_id, body_id, starts_at: none, orbit: first })
   }
 
-  delete_orbits(curator, edit tx, system_id, body_id)
-  _ = tx.insert_all(access.orbits_to_edit(curator, system_id), rows)
+  delete_orbits(curator, edit tx, system, body_id)
+  _ = tx.insert_all(orbits_in(curator, system), rows)
 }
 
-fn delete_orbits(curator: Curator, edit tx: Tx, system_id: Id<Systems>, body_id: Id<Bodies>) {
-  tx.execute("delete from {access.orbits_to_edit(curator, system_id)} where body_id = {body_id}")
+fn delete_orbits(curator: Curator, edit tx: Tx, system: Catalog, body_id: Id<Bodies>) {
+  tx.execute("delete from {orbits_in(curator, system)} where body_id = {body_id}")
 }

@@ -63,7 +63,7 @@ fn update_system(
   before = error.found(tx.find_for_update<System>(systems, system_id))
   after = System { id: system_id, name: new.name, epoch: new.epoch }
   tx.savepoint(
-    same => same.save(systems, before, after)
+    savepoint => savepoint.save(systems, before, after)
   ) catch error.Error { cause: :duplicate(_), .. } {
     fail name_taken()
   }
