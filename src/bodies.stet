@@ -8,7 +8,7 @@ import ./access { Bearer, Bodies, Curator, Presenter, Systems }
 import ./catalog
 import ./changes
 import ./entry { Body, NewBody }
-import ./views { Named }
+import ./reports { Named }
 
 pub fn add_routes(edit router: http.Router<Bearer>) {
   router.query("GET /systems/:system_id/bodies/:id", show_body)
@@ -44,5 +44,5 @@ fn delete_family(
   id: Id<Bodies>,
 ) -> DeletedFamily {
   members = changes.delete_family(curator, edit tx, system_id, id)
-  DeletedFamily { deleted: members.map(body => Named { id: body.id, name: body.name }) }
+  DeletedFamily { deleted: members.map(Named.of) }
 }

@@ -7,13 +7,12 @@ import server/verbs { Verbs }
 import ./access { Bearer, Presenter, Shows }
 import ./catalog { Catalog }
 import ./chart
+import ./reports { Appearance, Named, StretchReport }
 import ./scene { MinSize, Scene }
 import ./shows { Cue, Show }
 import ./sight
 import ./sky { Sky }
 import ./stretches { Gaze, Span }
-import ./timelines { StretchReport }
-import ./views { Appearance, Named }
 
 pub fn add_routes(edit router: http.Router<Bearer>) {
   router.read("GET /shows/:id/check", check_show)
@@ -138,10 +137,10 @@ fn check_cue(system: Catalog, whole_sky: Sky, cue: Cue, show_min_size: MinSize) 
   watch = gaze.follow(whole_sky, span, limit: span.last + 1)
   CueReport {
     at: cue.at,
-    from: views.named(system, eye),
+    from: Named.at(system, eye),
     passes: watch.stretches.all(stretch => stretch.verdict.is_visible()),
-    target: views.appearance(system, target, watch.opening),
-    stretches: watch.stretches.map(stretch => timelines.report_on(system, span, stretch)),
+    target: Appearance.of(system, target, watch.opening),
+    stretches: watch.stretches.map(stretch => StretchReport.of(system, span, stretch)),
   }
 }
 

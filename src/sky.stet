@@ -18,8 +18,11 @@ pub type Sky { pub readonly bodies: List<Body> }
 // At this moment, the body's parents lead round in a loop.
 pub data Adrift { body: Size, at: Moment }
 
+// A Moment stops this far on each side of 1970, which is about 18,000 years.
+pub const moment_limit_micros = 1 << 59
+
 pub const beginning_of_time: Moment =
-  Moment.checked_from_micros(-(1 << 59)) else panic("that's the earliest Moment")
+  Moment.checked_from_micros(-moment_limit_micros) else panic("that's the earliest Moment")
 
 pub fn Sky.of(take bodies: List<Body>) -> Sky {
   require is_well_formed(bodies)

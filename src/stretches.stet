@@ -1,6 +1,6 @@
 // When a target can be seen, over a run of moments. Timelines and held cues both come from here.
 import ./scene { MinSize, Scene, Sighting }
-import ./sky { Sky }
+import ./sky { Sky, moment_limit_micros }
 
 // In seconds.
 pub type Step = Int where 1 <= it <= 1_000_000_000_000
@@ -20,8 +20,7 @@ pub fn Span.until(start: Moment, end: Moment, step: Step) -> Span {
 }
 
 pub fn Span.moment(self, number: Size) -> Moment {
-  // A Moment stops at about the year 20,000.
-  claim result.micros() == min(@micros_at(number), 1 << 59)
+  claim result.micros() == min(@micros_at(number), moment_limit_micros)
 
   @start + Duration.from_seconds(number * @step)
 }

@@ -8,9 +8,9 @@ import ./access { Bearer, Bodies, Presenter, Systems }
 import ./catalog { Catalog }
 import ./chart
 import ./entry { Time }
+import ./reports { Named, StretchReport }
 import ./scene { MinSize }
-import ./stretches { Gaze, Span, Step, Stretch }
-import ./views { Named }
+import ./stretches { Gaze, Span, Step }
 
 pub fn add_routes(edit router: http.Router<Bearer>) {
   router.read("GET /systems/:system_id/timeline", show_timeline)
@@ -18,32 +18,6 @@ pub fn add_routes(edit router: http.Router<Bearer>) {
 
 const max_stretches = 1000
 const max_placings = 10_000_000  // Each moment that's judged places all of the system's bodies.
-
-pub data StretchReport { first: Moment, last: Moment, hidden_by: Named?, is_too_small: Bool }
-pub StretchReport is Json { writes_null = true }
-
-// It says just what the stretch does.
-pub spec fn StretchReport.is_of(self, system: Catalog, span: Span, stretch: Stretch) -> Bool {
-  @first.micros() == min(span.micros_at(stretch.first), 1 << 59)
-    and @last.micros() == min(span.micros_at(stretch.last), 1 << 59)
-    and @is_too_small == stretch.verdict.is_too_small
-    and if stretch.verdict.hidden_by is some(hider) {
-      @hidden_by is some(blamed) and blamed.is_of(system, hider)
-    } else {
-      @hidden_by is none
-    }
-}
-
-pub fn report_on(system: Catalog, span: Span, stretch: Stretch) -> StretchReport {
-  claim result.is_of(system, span, stretch)
-
-  StretchReport {
-    first: span.moment(stretch.first),
-    last: span.moment(stretch.last),
-    hidden_by: stretch.verdict.hidden_by.map(other => views.named(system, other)),
-    is_too_small: stretch.verdict.is_too_small,
-  }
-}
 
 pub data TimelineQuery is http.Query {
   from: Id<Bodies>,
@@ -100,9 +74,9 @@ fn timeline_of(system: Catalog, gaze: Gaze, span: Span) -> Timeline {
   found = gaze.follow(chart.sky_of(system), span, max_stretches).stretches
   reached = found[found.size - 1].last
   Timeline {
-    from: views.named(system, gaze.eye),
-    target: views.named(system, gaze.target),
-    stretches: found.map(stretch => report_on(system, span, stretch)),
+    from: Named.at(system, gaze.eye),
+    target: Named.at(system, gaze.target),
+    stretches: found.map(stretch => StretchReport.of(system, span, stretch)),
     next: if reached < span.last { span.moment(reached + 1) } else { none },
   }
 }

@@ -9,60 +9,12 @@ import ./access { Bearer, Bodies, Presenter, Systems }
 import ./catalog { Catalog }
 import ./chart
 import ./entry { Time }
-import ./orbit { Kilometers }
-import ./scene { MinSize, Scene, Sighting }
+import ./reports { Appearance, Named }
+import ./scene { MinSize, Scene }
 
 pub fn add_routes(edit router: http.Router<Bearer>) {
   router.read("GET /systems/:system_id/view", show_view)
   router.read("GET /systems/:system_id/bodies/:id/chain", show_chain)
-}
-
-pub data Named { id: Id<Bodies>, name: Text }
-
-pub fn named(system: Catalog, body: Size) -> Named {
-  Named { id: system.bodies[body].id, name: system.bodies[body].name }
-}
-
-pub data Appearance {
-  body: Named,
-  direction_degrees: F64?,
-  distance_km: Kilometers,
-  size_degrees: F64,
-  hidden_by: Named?,
-  is_too_small: Bool,
-}
-
-pub Appearance is Json { writes_null = true }
-
-pub spec fn Named.is_of(self, system: Catalog, body: Int) -> Bool {
-  system.bodies.get(body) is some(found) and @id == found.id and @name == found.name
-}
-
-// It says just what the sighting does.
-pub spec fn Appearance.is_of(self, system: Catalog, target: Int, sighting: Sighting) -> Bool {
-  @body.is_of(system, target)
-    and identical(@direction_degrees, sighting.direction)
-    and @distance_km.units == sighting.distance
-    and identical(@size_degrees, sighting.size)
-    and @is_too_small == sighting.is_too_small
-    and if sighting.hidden_by is some(hider) {
-      @hidden_by is some(blamed) and blamed.is_of(system, hider)
-    } else {
-      @hidden_by is none
-    }
-}
-
-pub fn appearance(system: Catalog, target: Size, sighting: Sighting) -> Appearance {
-  claim result.is_of(system, target, sighting)
-
-  Appearance {
-    body: named(system, target),
-    direction_degrees: sighting.direction,
-    distance_km: Kilometers.units(sighting.distance),
-    size_degrees: sighting.size,
-    hidden_by: sighting.hidden_by.map(other => named(system, other)),
-    is_too_small: sighting.is_too_small,
-  }
 }
 
 pub data ViewQuery is http.Query {
@@ -101,11 +53,11 @@ fn view_from(system: Catalog, eye: Size, at: Moment, min_size: MinSize) -> View 
     invariant bodies.size == if target <= eye { target } else { target - 1 }
 
     if target != eye {
-      bodies.push(appearance(system, target, now.look(eye, target, min_size)))
+      bodies.push(Appearance.of(system, target, now.look(eye, target, min_size)))
     }
   }
 
-  View { from: named(system, eye), at, bodies }
+  View { from: Named.at(system, eye), at, bodies }
 }
 
 pub data ChainQuery is http.Query { at: Time }
@@ -130,5 +82,5 @@ fn chain_of(system: Catalog, body: Size, at: Moment) -> Chain {
   claim result.at == at and result.chain.size == links.size
   claim every i, link in result.chain { link.is_of(system, links[i]) }
 
-  Chain { at, chain: chart.sky_of(system).chain(body, at).map(link => named(system, link)) }
+  Chain { at, chain: chart.sky_of(system).chain(body, at).map(link => Named.at(system, link)) }
 }

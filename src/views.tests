@@ -4,6 +4,7 @@ import ./fixtures {
   TestSystem, add_observatory_system, add_system, admin, at, body_json, is_refused_for, orbit_json,
   transfer_json, with_server,
 }
+import ./orbit
 
 with scenarios, Keys, keys.KeyChecks = fixtures.server_keys()
 
@@ -56,7 +57,7 @@ test "each transfer begins at its very moment, whatever order they're listed in"
   with_server(() => {
     sol = add_system()
     transfers = [3, 1, 4, 2].map(hour => {
-      transfer_json(at("0{hour}:00:00"), orbit_json(sol.sun, km: Kilometers(200 + hour)))
+      transfer_json(at("0{hour}:00:00"), orbit_json(sol.sun, km: orbit.Kilometers(200 + hour)))
     })
 
     _ = sol.add(body_json("Ship", "spacecraft", 1, orbit_json(sol.sun, km: 200), transfers))
