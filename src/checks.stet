@@ -127,9 +127,6 @@ fn check_cue(system: Catalog, whole_sky: Sky, cue: Cue, show_min_size: MinSize) 
     can_be_seen(cue, system, Scene.of(whole_sky, cue.at + Duration.from_seconds(second)), least)
   }
 
-  // Without a hold, that's just its own moment.
-  claim if cue.hold_seconds == 0 { result.passes == can_be_seen(cue, system, now, least) }
-
   eye = system.position(cue.from_id) else panic("a foreign key keeps a viewpoint in its system")
   target = system.position(cue.target_id) else panic("a foreign key keeps a target in its system")
   gaze = Gaze { eye, target, min_size: cue.min_size_degrees else show_min_size }

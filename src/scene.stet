@@ -66,7 +66,7 @@ pub data Sighting {
   is_too_small: Bool,
 }
 
-// A cue passes its check if this is true of its target.
+// This is for claims and tests. A check goes by `stretches.Verdict.is_visible`.
 pub fn Sighting.is_visible(self) -> Bool { @hidden_by is none and not @is_too_small }
 
 // Looks from the center of the body `eye`, which doesn't block its own view.

@@ -39,6 +39,7 @@ pub spec fn Verdict.is_of(self, sighting: Sighting) -> Bool {
   @hidden_by == sighting.hidden_by and @is_too_small == sighting.is_too_small
 }
 
+// A cue passes its check if this is true of each of its stretches.
 pub fn Verdict.is_visible(self) -> Bool { @hidden_by is none and not @is_too_small }
 
 // A longest run of a span's moments that have the same verdict, by their numbers.
