@@ -5,11 +5,11 @@ import sql { Row }
 import server/auth
 import server/db { Page, Tx }
 import server/http { Created }
-import server/owned
 import server/row
 import server/verbs { Verbs }
 import ./access { Admin, Bearer, ReadingAdmin, Role }
-import ./entry { Name }
+import ./request/fields { Name }
+import ./request/pages { PageQuery }
 
 pub fn add_routes(edit router: http.Router<Bearer>) {
   router.read("GET /accounts", list_accounts)
@@ -21,11 +21,9 @@ pub fn add_routes(edit router: http.Router<Bearer>) {
 
 data Account is Json, Row { id: Int, name: Text, role: Role }
 
-fn list_accounts(admin: ReadingAdmin, paging: owned.Wanted<100>) -> Page<Account> {
+fn list_accounts(admin: ReadingAdmin, query: PageQuery) -> Page<Account> {
   accounts = access.accounts(admin)
-  db.page<Account>(accounts, "id", paging.page()) catch error.Error { status: 400, .. } {
-    fail entry.bad_page()
-  }
+  pages.read(query, wanted => db.page<Account>(accounts, "id", wanted))
 }
 
 data NewAccount is Json { name: Name, role: Role }

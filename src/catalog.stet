@@ -7,6 +7,7 @@ import server/row_ids { Id }
 import ./access { Bodies, Presenter, Systems }
 import ./entry { Body, Kind, Transfer }
 import ./orbit { Radius }
+import ./request/fields
 
 // A body's first orbit gives its angle at the system's epoch.
 pub data System is Json, Row { id: Id<Systems>, name: Text, epoch: Moment }
@@ -34,7 +35,7 @@ pub fn Catalog.body(self, id: Id<Bodies>) -> Body { @bodies[error.found(@positio
 
 // Like `position`, for an id in one of a request's fields.
 pub fn Catalog.position_for(self, field: Str, id: Id<Bodies>) -> Size {
-  @position(id) else fail entry.invalid(field, "isn't a body of this system")
+  @position(id) else fail fields.invalid(field, "isn't a body of this system")
 }
 
 // ## Reading

@@ -9,10 +9,11 @@ import server/row_ids { Id }
 import ./access { Bodies, Curator, Orbits, Systems }
 import ./catalog { Catalog, OrbitRow }
 import ./chart
-import ./entry { Body, Name, NewBody }
+import ./entry { Body, NewBody }
 import ./family
 import ./orbit { Radius }
 import ./plans
+import ./request/fields { Name }
 import ./sky
 import ./vetting
 

@@ -2,9 +2,9 @@
 import format
 import url
 import server/http
-import server/owned
 import ./access { Bearer }
-import ./entry
+import ./request/fields
+import ./request/pages { PageQuery }
 import ./timelines { TimelineQuery }
 import ./views { ChainQuery, ViewQuery }
 
@@ -23,7 +23,7 @@ pub KnownNamesOnly is http.Order<Bearer> {
     taken = names_taken("{method} {arrived.pattern(route)}")
     if first_unknown(arrived.request().target(), taken) is some(name) {
       arrived.require_caller()
-      fail entry.invalid(name, "isn't a name that this route takes")
+      fail fields.invalid(name, "isn't a name that this route takes")
     }
 
     arrived.run(steps, route)
@@ -38,8 +38,7 @@ fn first_unknown(target: Str, taken: [Str]) -> Text? {
 // A route whose handler reads a query has to be listed here, with that query's type.
 fn names_taken(route: Str) -> [Str] {
   match route {
-    "GET /accounts" | "GET /systems" | "GET /systems/:system_id/shows" =>
-      names_in<owned.Wanted<100>>
+    "GET /accounts" | "GET /systems" | "GET /systems/:system_id/shows" => names_in<PageQuery>
     "GET /systems/:system_id/bodies/:id/chain" => names_in<ChainQuery>
     "GET /systems/:system_id/view" => names_in<ViewQuery>
     "GET /systems/:system_id/timeline" => names_in<TimelineQuery>

@@ -4,13 +4,13 @@ import json { Json }
 import sql { Row }
 import server/db { Page, Tx }
 import server/http { Created }
-import server/owned
 import server/row
 import server/row_ids { Id }
 import server/verbs { Verbs }
 import ./access { Author, Bearer, Bodies, Presenter, Shows, Systems }
 import ./catalog { Catalog, System }
-import ./entry { Name, Time }
+import ./request/fields { Name, Time }
+import ./request/pages { PageQuery }
 import ./scene { MinSize }
 
 pub fn add_routes(edit router: http.Router<Bearer>) {
@@ -76,13 +76,11 @@ fn list_shows(
   reader: Presenter,
   edit tx: Tx,
   system_id: Id<Systems>,
-  paging: owned.Wanted<100>,
+  query: PageQuery,
 ) -> Page<Heading> {
   _ = error.found(tx.find<System>(access.systems(reader), system_id))
   shows = access.shows(reader).where("system_id = {system_id}")
-  tx.page<Heading>(shows, "id", paging.page()) catch error.Error { status: 400, .. } {
-    fail entry.bad_page()
-  }
+  pages.read(query, wanted => tx.page<Heading>(shows, "id", wanted))
 }
 
 pub fn load(reader: Presenter, edit tx: Tx, id: Id<Shows>) -> Show {
@@ -146,16 +144,16 @@ fn validate(cues: [NewCue], system: Catalog) {
     eye = system.position_for("cues[{i}].from_id", cue.from_id)
     target = system.position_for("cues[{i}].target_id", cue.target_id)
     if target == eye {
-      fail entry.invalid("cues[{i}].target_id", "is also the viewpoint")
+      fail fields.invalid("cues[{i}].target_id", "is also the viewpoint")
     }
 
     if Time.of(cue.at + Duration.from_seconds(cue.hold_seconds)) is none {
-      fail entry.invalid("cues[{i}].hold_seconds", "ends after the year 9999")
+      fail fields.invalid("cues[{i}].hold_seconds", "ends after the year 9999")
     }
   }
 
   if cues.sum(cue => cue.hold_seconds) > max_held_seconds {
-    fail entry.invalid("cues", "may be held for {max_held_seconds} seconds in all")
+    fail fields.invalid("cues", "may be held for {max_held_seconds} seconds in all")
   }
 }
 

@@ -3,13 +3,14 @@ import error
 import json { Json }
 import server/db { Page, Tx }
 import server/http { Created }
-import server/owned
 import server/row_ids { Id }
 import server/verbs { Verbs }
 import ./access { Bearer, Curator, Presenter, Systems }
 import ./catalog { System }
 import ./changes { NewCenter }
-import ./entry { Body, Name, Time }
+import ./entry { Body }
+import ./request/fields { Name, Time }
+import ./request/pages { PageQuery }
 
 pub fn add_routes(edit router: http.Router<Bearer>) {
   router.read("GET /systems", list_systems)
@@ -19,11 +20,9 @@ pub fn add_routes(edit router: http.Router<Bearer>) {
   router.change("DELETE /systems/:system_id", changes.delete_system)
 }
 
-fn list_systems(reader: Presenter, paging: owned.Wanted<100>) -> Page<System> {
+fn list_systems(reader: Presenter, query: PageQuery) -> Page<System> {
   systems = access.systems(reader)
-  db.page<System>(systems, "id", paging.page()) catch error.Error { status: 400, .. } {
-    fail entry.bad_page()
-  }
+  pages.read(query, wanted => db.page<System>(systems, "id", wanted))
 }
 
 data NewSystem is Json { name: Name, epoch: Time, central_body: NewCenter }

@@ -7,8 +7,8 @@ import server/verbs { Verbs }
 import ./access { Bearer, Bodies, Presenter, Systems }
 import ./catalog { Catalog }
 import ./chart
-import ./entry { Time }
 import ./reports { Named, StretchReport }
+import ./request/fields { Time }
 import ./scene { MinSize }
 import ./stretches { Gaze, Span, Step }
 
@@ -44,18 +44,18 @@ fn show_timeline(
 fn TimelineQuery.gaze(self, system: Catalog) -> Gaze {
   eye = system.position_for("from", @from)
   target = system.position_for("target", @target)
-  if target == eye { fail entry.invalid("target", "is also the viewpoint") }
+  if target == eye { fail fields.invalid("target", "is also the viewpoint") }
 
   Gaze { eye, target, min_size: @min_size_degrees }
 }
 
 fn TimelineQuery.span(self, system: Catalog) -> Span {
-  if @end < @start { fail entry.invalid("end", "is before the start") }
+  if @end < @start { fail fields.invalid("end", "is before the start") }
 
   span = Span.until(@start, @end, @step_seconds)
   allowed = max_placings / system.bodies.size
   if span.last >= allowed {
-    fail entry.invalid("end", "is too far from the start, as this system allows {allowed} moments")
+    fail fields.invalid("end", "is too far from the start, as this system allows {allowed} moments")
   }
 
   span

@@ -6,6 +6,7 @@ import ./access { Bodies }
 import ./catalog { Catalog }
 import ./chains { center }
 import ./entry { Body, NewBody }
+import ./request/fields
 
 // Quotas for one system. See `orbit.Radius` before raising the first.
 const max_bodies = 1000
@@ -15,7 +16,7 @@ const max_transfers = 2000
 
 pub fn check_addition(system: Catalog, new: NewBody) {
   if new.kind is :central {
-    fail entry.invalid("kind", "a system has just one central body")
+    fail fields.invalid("kind", "a system has just one central body")
   }
 
   check_body(system, new, others: system.bodies)
@@ -23,7 +24,7 @@ pub fn check_addition(system: Catalog, new: NewBody) {
 
 pub fn check_replacement(system: Catalog, id: Id<Bodies>, new: NewBody) {
   if (system.body(id).kind is :central) != (new.kind is :central) {
-    fail entry.invalid("kind", "a system keeps its one central body")
+    fail fields.invalid("kind", "a system keeps its one central body")
   }
 
   check_body(system, new, others: system.bodies.filter(body => body.id != id))

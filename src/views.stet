@@ -8,8 +8,8 @@ import server/verbs { Verbs }
 import ./access { Bearer, Bodies, Presenter, Systems }
 import ./catalog { Catalog }
 import ./chart
-import ./entry { Time }
 import ./reports { Appearance, Named }
+import ./request/fields { Time }
 import ./scene { MinSize, Scene }
 
 pub fn add_routes(edit router: http.Router<Bearer>) {

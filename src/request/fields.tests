@@ -1,8 +1,8 @@
 import keys
 import server/scenarios { Reply }
-import ./fixtures {
-  account_json, add_account, add_system, admin, body_json, is_refused_for, new_cue, orbit_json,
-  show_json, system_change_json, system_json, transfer_json, with_server,
+import ../fixtures {
+  account_json, add_system, admin, body_json, is_refused_for, new_cue, orbit_json, show_json,
+  system_change_json, system_json, transfer_json, with_server,
 }
 
 with scenarios, Keys, keys.KeyChecks = fixtures.server_keys()
@@ -82,19 +82,5 @@ test "every route refuses a name that's empty, too long or has a NUL, and names 
     }
 
     expect sol.replace(mars, body_json("é".repeat(100), "planet", 5, orbit)).status() == 200
-  })
-}
-
-test "a list goes on from a page's next, and names the field if it's given anything else" {
-  with_server(() => {
-    (sol, _) = (add_system(), add_system("Other"))
-    _ = (sol.add_show([]), sol.add_show([]), add_account("pat", "presenter"))
-    for list in ["/accounts", "/systems", "{sol.path()}/shows"] {
-      next = admin().get("{list}?limit=1").text_at("next")
-      expect admin().get("{list}?after={next}").int_at("items.0.id") == 2
-
-      refused = admin().get("{list}?after=x")
-      expect is_refused_for(refused, "after")
-    }
   })
 }
