@@ -10,9 +10,13 @@ import server/verbs { Verbs }
 import ./access { Admin, Bearer, ReadingAdmin, Role }
 import ./request/fields { Name }
 import ./request/pages { PageQuery }
+import ./request/queries
+
+const list_route = "GET /accounts"
+pub const query_routes = [queries.reading<PageQuery>(list_route)]
 
 pub fn add_routes(edit router: http.Router<Bearer>) {
-  router.read("GET /accounts", list_accounts)
+  router.read(list_route, list_accounts)
   router.change("POST /accounts", add_account)
 
   // A token is never stored, so a retry can't be sent the same one. It gets a new one.

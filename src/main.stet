@@ -15,7 +15,7 @@ import ./bodies
 import ./changes
 import ./checks
 import ./database
-import ./queries
+import ./request/queries
 import ./shows
 import ./systems
 import ./timelines
@@ -47,6 +47,12 @@ fn add_routes(edit router: http.Router<Bearer>) {
   router.health("/healthz", () => true)
 }
 
+const query_routes = accounts.query_routes[..]
+  + systems.query_routes
+  + views.query_routes
+  + timelines.query_routes
+  + shows.query_routes
+
 // HOSTS lists the names that the server answers to, and DATABASE_URL names the database.
 fn main() {
   system.private_file_modes()  // so that this machine's other users can't read what it saves
@@ -77,7 +83,7 @@ fn main() {
         request => access.sign_in(request, admin_token),
         http.json_errors,
         add_routes,
-        order: queries.KnownNamesOnly {},
+        order: queries.KnownNamesOnly { query_routes },
       )
     }
   })

@@ -11,10 +11,14 @@ import ./access { Author, Bearer, Bodies, Presenter, Shows, Systems }
 import ./catalog { Catalog, System }
 import ./request/fields { Name, Time }
 import ./request/pages { PageQuery }
+import ./request/queries
 import ./scene { MinSize }
 
+const list_route = "GET /systems/:system_id/shows"
+pub const query_routes = [queries.reading<PageQuery>(list_route)]
+
 pub fn add_routes(edit router: http.Router<Bearer>) {
-  router.query("GET /systems/:system_id/shows", list_shows)
+  router.query(list_route, list_shows)
   router.query("GET /shows/:id", load)
   router.change("DELETE /shows/:id", delete_show)
   router.with(http.Options { max_body: 256 << 10 }, group => {

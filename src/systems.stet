@@ -11,9 +11,13 @@ import ./changes { NewCenter }
 import ./entry { Body }
 import ./request/fields { Name, Time }
 import ./request/pages { PageQuery }
+import ./request/queries
+
+const list_route = "GET /systems"
+pub const query_routes = [queries.reading<PageQuery>(list_route)]
 
 pub fn add_routes(edit router: http.Router<Bearer>) {
-  router.read("GET /systems", list_systems)
+  router.read(list_route, list_systems)
   router.change("POST /systems", create_system)
   router.query("GET /systems/:system_id", show_system)
   router.change("PUT /systems/:system_id", update_system)

@@ -9,17 +9,19 @@ import ./catalog { Catalog }
 import ./chart
 import ./reports { Named, StretchReport }
 import ./request/fields { Time }
+import ./request/queries
 import ./scene { MinSize }
 import ./stretches { Gaze, Span, Step }
 
-pub fn add_routes(edit router: http.Router<Bearer>) {
-  router.read("GET /systems/:system_id/timeline", show_timeline)
-}
+const timeline_route = "GET /systems/:system_id/timeline"
+pub const query_routes = [queries.reading<TimelineQuery>(timeline_route)]
+
+pub fn add_routes(edit router: http.Router<Bearer>) { router.read(timeline_route, show_timeline) }
 
 const max_stretches = 1000
 const max_placings = 10_000_000  // Each moment that's judged places all of the system's bodies.
 
-pub data TimelineQuery is http.Query {
+data TimelineQuery is http.Query {
   from: Id<Bodies>,
   target: Id<Bodies>,
   start: Time,

@@ -10,14 +10,23 @@ import ./catalog { Catalog }
 import ./chart
 import ./reports { Appearance, Named }
 import ./request/fields { Time }
+import ./request/queries
 import ./scene { MinSize, Scene }
 
+const view_route = "GET /systems/:system_id/view"
+const chain_route = "GET /systems/:system_id/bodies/:id/chain"
+
+pub const query_routes = [
+  queries.reading<ViewQuery>(view_route),
+  queries.reading<ChainQuery>(chain_route),
+]
+
 pub fn add_routes(edit router: http.Router<Bearer>) {
-  router.read("GET /systems/:system_id/view", show_view)
-  router.read("GET /systems/:system_id/bodies/:id/chain", show_chain)
+  router.read(view_route, show_view)
+  router.read(chain_route, show_chain)
 }
 
-pub data ViewQuery is http.Query {
+data ViewQuery is http.Query {
   from: Id<Bodies>,
   at: Time,
   min_size_degrees: MinSize = scene.one_arcminute,
@@ -60,7 +69,7 @@ fn view_from(system: Catalog, eye: Size, at: Moment, min_size: MinSize) -> View 
   View { from: Named.at(system, eye), at, bodies }
 }
 
-pub data ChainQuery is http.Query { at: Time }
+data ChainQuery is http.Query { at: Time }
 data Chain is Json { at: Moment, chain: List<Named> }
 
 fn show_chain(

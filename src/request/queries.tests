@@ -1,6 +1,6 @@
 import keys
 import server/scenarios { Call, Reply, anonymous }
-import ./fixtures {
+import ../fixtures {
   add_account, add_observatory_system, add_system, admin, body_json, epoch, every_row, every_write,
   is_conflict, is_refused_for, orbit_json, with_server, write_routes,
 }
