@@ -19,49 +19,60 @@ pub type Role = presenter | curator | admin
 pub Role is Json
 pub Role is Row
 
+// These are written out because a type's argument can't be worked out from a Role.
+const presenter_rank = 0
+const curator_rank = 1
+expect Int(Role.presenter) == presenter_rank and Int(Role.curator) == curator_rank
+
 // An account, and the token that it signed in with. ADMIN_TOKEN isn't stored, and has no hash.
 pub type Bearer { account_id: Int, token_hash: [u8; 32]? }
   // Each account has just one way in, so replacing that shuts out whoever had it.
   claim (@account_id == first_admin_id) == (@token_hash is none)
 
-// A handler's first parameter is one of these. Each also lets in the roles above it. The first two
-// only read. The others can reach rows to write, and hold their token until the commit.
-pub type Presenter = SignedIn<Bearer>
+// A handler's first parameter is one of these five. Each also lets in the roles above its own.
+
+// These two can only read.
+pub type ReadingPresenter = SignedIn<Bearer>
 pub type ReadingAdmin = Staff<Bearer>
-pub type Author = Writer<0>
-pub type Curator = Writer<1>
-pub check Admin { staff: Staff<Bearer> }
 
-pub check Writer<least_role> { pub caller: Presenter }
+// These three can reach rows to write, and hold their token until the commit.
+pub type WritingPresenter = Writing<presenter_rank>
+pub type WritingCurator = Writing<curator_rank>
 
-pub Writer<least_role> is verbs.Caller<Bearer> {
+// This isn't a `Writing`, because that only holds a `SignedIn`, and the library wants a `Staff`
+// before it opens other people's accounts.
+pub check WritingAdmin { staff: ReadingAdmin }
+
+pub check Writing<least_rank> { pub caller: ReadingPresenter }
+
+pub Writing<least_rank> is verbs.Caller<Bearer> {
   checks = ["token"]
-  role = least_role
+  role = least_rank
 
   // `admit` only refuses those whom `sign_in` now would. Without this line it's also run ahead of a
   // large body, in a snapshot, where it can't lock a row.
   never_refuses = true
 
-  fn admit(take by: Presenter, _given: (), edit tx: Tx) -> Writer<least_role> {
+  fn admit(take by: ReadingPresenter, _given: (), edit tx: Tx) -> Writing<least_rank> {
     hold_token(by, edit tx)
-    Writer { caller: by }
+    Writing { caller: by }
   }
 }
 
-pub Admin is verbs.Caller<Bearer> {
+pub WritingAdmin is verbs.Caller<Bearer> {
   checks = ["token"]
-  never_refuses = true  // As for a Writer.
+  never_refuses = true  // As for a `Writing`.
 
-  fn admit(take by: Staff<Bearer>, _given: (), edit tx: Tx) -> Admin {
+  fn admit(take by: ReadingAdmin, _given: (), edit tx: Tx) -> WritingAdmin {
     hold_token(http.caller_of_staff(by), edit tx)
-    Admin { staff: by }
+    WritingAdmin { staff: by }
   }
 }
 
 // Fails with 401 if the token has been replaced since `sign_in`, and otherwise makes its
 // replacement wait for this transaction. An account's writes take turns, because a stream of them
 // could keep a shared lock, and so their token, for ever.
-fn hold_token(caller: Presenter, edit tx: Tx) {
+fn hold_token(caller: ReadingPresenter, edit tx: Tx) {
   hash = caller.id.token_hash else return
   _ = tx.one<Int>("""
     select id from {Accounts.writable(caller.owner())} where token_hash = {hash} for no key update
@@ -98,7 +109,7 @@ pub fn sign_in(request: http.SignInRequest, admin_token: keys.Key) -> auth.SignI
 
 fn account_name(bearer: Bearer) -> Text { "{bearer.account_id}" }
 
-pub fn account_id(author: Author) -> Int { author.caller.id.account_id }
+pub fn account_id(author: WritingPresenter) -> Int { author.caller.id.account_id }
 
 // ## Tables
 
@@ -113,7 +124,7 @@ pub fn accounts(admin: ReadingAdmin) -> sql.Rows<Accounts> {
   Accounts.whole().for_staff(admin).read_only()
 }
 
-pub fn accounts_to_edit(admin: Admin) -> sql.Writable<Accounts, sql.Everyone> {
+pub fn accounts_to_edit(admin: WritingAdmin) -> sql.Writable<Accounts, sql.Everyone> {
   Accounts.whole().for_staff(admin.staff)
 }
 
@@ -125,11 +136,11 @@ pub Systems is row_ids.Table {
   fn column() -> row_ids.Column { Systems.whole().ids_in("id") }
 }
 
-pub fn systems(_: Presenter) -> sql.Rows<Systems> { Systems.rows().read_only() }
-pub fn systems_to_edit(_: Curator) -> sql.Writable<Systems, sql.Everyone> { Systems.rows() }
+pub fn systems(_: ReadingPresenter) -> sql.Rows<Systems> { Systems.rows().read_only() }
+pub fn systems_to_edit(_: WritingCurator) -> sql.Writable<Systems, sql.Everyone> { Systems.rows() }
 
 // A presenter may hold a system still, though not change it. Fails with 404 if there's none.
-pub fn lock_system(_: Presenter, edit tx: Tx, id: Id<Systems>) {
+pub fn lock_system(_: ReadingPresenter, edit tx: Tx, id: Id<Systems>) {
   _ = error.found(tx.one<Int>("select id from {Systems.rows()} where id = {id} for update"))
 }
 
@@ -145,19 +156,25 @@ pub Bodies is row_ids.Table {
   fn column() -> row_ids.Column { Bodies.whole().ids_in("id") }
 }
 
-pub fn bodies(_: Presenter) -> sql.Rows<Bodies> { Bodies.rows().read_only() }
+pub fn bodies(_: ReadingPresenter) -> sql.Rows<Bodies> { Bodies.rows().read_only() }
 
 // Just one system's, so that a write can't stray from the system that's locked and checked.
-pub fn bodies_to_edit(_: Curator, system_id: Id<Systems>) -> sql.Writable<Bodies, sql.Everyone> {
+pub fn bodies_to_edit(
+  _: WritingCurator,
+  system_id: Id<Systems>,
+) -> sql.Writable<Bodies, sql.Everyone> {
   Bodies.rows().restrict_to("system_id = {system_id}")
 }
 
 pub type Orbits {}
 Orbits is tables.Shared { name = "orbit" }
 
-pub fn orbits(_: Presenter) -> sql.Rows<Orbits> { Orbits.rows().read_only() }
+pub fn orbits(_: ReadingPresenter) -> sql.Rows<Orbits> { Orbits.rows().read_only() }
 
-pub fn orbits_to_edit(_: Curator, system_id: Id<Systems>) -> sql.Writable<Orbits, sql.Everyone> {
+pub fn orbits_to_edit(
+  _: WritingCurator,
+  system_id: Id<Systems>,
+) -> sql.Writable<Orbits, sql.Everyone> {
   Orbits.rows().restrict_to("system_id = {system_id}")
 }
 
@@ -173,10 +190,10 @@ pub Shows is row_ids.Table {
   fn column() -> row_ids.Column { Shows.whole().ids_in("id") }
 }
 
-pub fn shows(_: Presenter) -> sql.Rows<Shows> { Shows.rows().read_only() }
+pub fn shows(_: ReadingPresenter) -> sql.Rows<Shows> { Shows.rows().read_only() }
 
 // Curators may change any show, since a cue can stand in the way of deleting a body.
-pub fn shows_to_edit(editor: Author) -> sql.Writable<Shows, sql.Everyone> {
+pub fn shows_to_edit(editor: WritingPresenter) -> sql.Writable<Shows, sql.Everyone> {
   if editor.caller.role >= Int(Role.curator) { return Shows.rows() }
   Shows.rows().restrict_to("author_id = {account_id(editor)}")
 }
@@ -184,10 +201,13 @@ pub fn shows_to_edit(editor: Author) -> sql.Writable<Shows, sql.Everyone> {
 pub type Cues {}
 Cues is tables.Shared { name = "cue" }
 
-pub fn cues(_: Presenter) -> sql.Rows<Cues> { Cues.rows().read_only() }
+pub fn cues(_: ReadingPresenter) -> sql.Rows<Cues> { Cues.rows().read_only() }
 
 // Just one show's, so that Postgres doesn't list every show that the editor may change.
-pub fn cues_to_edit(editor: Author, show_id: Id<Shows>) -> sql.Writable<Cues, sql.Everyone> {
+pub fn cues_to_edit(
+  editor: WritingPresenter,
+  show_id: Id<Shows>,
+) -> sql.Writable<Cues, sql.Everyone> {
   Cues.rows().restrict_to(
     "show_id = {show_id} and exists (select from {shows_to_edit(editor)} where id = {show_id})"
   )

@@ -7,7 +7,7 @@ import server/db { Page, Tx }
 import server/http { Created }
 import server/row
 import server/verbs { Verbs }
-import ./access { Admin, Bearer, ReadingAdmin, Role }
+import ./access { WritingAdmin, Bearer, ReadingAdmin, Role }
 import ./request/fields { Name }
 import ./request/pages { PageQuery }
 import ./request/queries
@@ -33,7 +33,7 @@ fn list_accounts(admin: ReadingAdmin, query: PageQuery) -> Page<Account> {
 data NewAccount is Json { name: Name, role: Role }
 data Added is Json, Row { id: Int }
 
-fn add_account(admin: Admin, edit tx: Tx, new: NewAccount) -> Created<Added> {
+fn add_account(admin: WritingAdmin, edit tx: Tx, new: NewAccount) -> Created<Added> {
   Created(row.required(tx.execute_one<Added>("""
     insert into {access.accounts_to_edit(admin)} (name, role) values ({new.name}, {new.role})
     returning *
@@ -41,7 +41,7 @@ fn add_account(admin: Admin, edit tx: Tx, new: NewAccount) -> Created<Added> {
 }
 
 // The account's last token stops working. `must_change` fails with 404 if no row matches.
-fn replace_token(admin: Admin, edit tx: Tx, id: Int) -> http.Response {
+fn replace_token(admin: WritingAdmin, edit tx: Tx, id: Int) -> http.Response {
   if id == access.first_admin_id {
     fail error.conflict(
       "Account {id} signs in with ADMIN_TOKEN alone. To replace its token, change ADMIN_TOKEN.",

@@ -4,7 +4,7 @@ import server/db { Tx }
 import server/http { Created }
 import server/row_ids { Id }
 import server/verbs { Verbs }
-import ./access { Bearer, Bodies, Curator, Presenter, Systems }
+import ./access { Bearer, Bodies, WritingCurator, ReadingPresenter, Systems }
 import ./catalog
 import ./changes
 import ./entry { Body, NewBody }
@@ -23,11 +23,21 @@ pub fn add_routes(edit router: http.Router<Bearer>) {
   })
 }
 
-fn show_body(reader: Presenter, edit tx: Tx, system_id: Id<Systems>, id: Id<Bodies>) -> Body {
+fn show_body(
+  reader: ReadingPresenter,
+  edit tx: Tx,
+  system_id: Id<Systems>,
+  id: Id<Bodies>,
+) -> Body {
   catalog.load(reader, edit tx, system_id).body(id)
 }
 
-fn add_body(curator: Curator, edit tx: Tx, system_id: Id<Systems>, new: NewBody) -> Created<Body> {
+fn add_body(
+  curator: WritingCurator,
+  edit tx: Tx,
+  system_id: Id<Systems>,
+  new: NewBody,
+) -> Created<Body> {
   Created(changes.add_body(curator, edit tx, system_id, new))
 }
 
@@ -38,7 +48,7 @@ data DeletedFamily is Json { deleted: List<Named> }
 DeletedFamily is row_ids.Searchable { skip deleted }
 
 fn delete_family(
-  curator: Curator,
+  curator: WritingCurator,
   edit tx: Tx,
   system_id: Id<Systems>,
   id: Id<Bodies>,

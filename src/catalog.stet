@@ -4,7 +4,7 @@ import json { Json }
 import sql { Row }
 import server/db { Tx }
 import server/row_ids { Id }
-import ./access { Bodies, Presenter, Systems }
+import ./access { Bodies, ReadingPresenter, Systems }
 import ./entry { Body, Kind, Transfer }
 import ./orbit { Radius }
 import ./request/fields
@@ -51,7 +51,7 @@ pub data OrbitRow is Row {
 }
 
 // Call this in a snapshot, or with the system locked, so that the two tables agree.
-pub fn load(reader: Presenter, edit tx: Tx, system_id: Id<Systems>) -> Catalog {
+pub fn load(reader: ReadingPresenter, edit tx: Tx, system_id: Id<Systems>) -> Catalog {
   claim if succeeds { result.system.id == system_id }
 
   System { id: _, name, epoch } = error.found(tx.find<System>(access.systems(reader), system_id))
@@ -69,7 +69,7 @@ pub fn load(reader: Presenter, edit tx: Tx, system_id: Id<Systems>) -> Catalog {
 }
 
 // Has a system's writers take turns, so that what one checks is still true when it commits.
-pub fn lock(writer: Presenter, edit tx: Tx, system_id: Id<Systems>) -> Catalog {
+pub fn lock(writer: ReadingPresenter, edit tx: Tx, system_id: Id<Systems>) -> Catalog {
   access.lock_system(writer, edit tx, system_id)
   load(writer, edit tx, system_id)
 }

@@ -6,7 +6,7 @@ import server/db { Tx }
 import server/marks
 import server/row
 import server/row_ids { Id }
-import ./access { Bodies, Curator, Orbits, Systems }
+import ./access { Bodies, WritingCurator, Orbits, Systems }
 import ./catalog { Catalog, OrbitRow }
 import ./chart
 import ./entry { Body, NewBody }
@@ -28,7 +28,7 @@ data Changed { before: Catalog, after: Catalog }
 // Every write to a system's bodies or orbits is made in `write`, as the claims in main.stet say. It
 // gets the system as it is once that's locked, and this returns it as it was and as it's then
 // stored.
-fn change(curator: Curator, edit tx: Tx, system_id: Id<Systems>, write: Write) -> Changed {
+fn change(curator: WritingCurator, edit tx: Tx, system_id: Id<Systems>, write: Write) -> Changed {
   claim before run_write(_, _, _) { access.lock_system(id: system_id) returned _ }
 
   // After the write, the system is read back, and has no loop at any moment.
@@ -62,14 +62,19 @@ fn change(curator: Curator, edit tx: Tx, system_id: Id<Systems>, write: Write) -
 fn run_write(edit tx: Tx, before: Catalog, write: Write) { write(edit tx, before) }
 
 // This is for a system that was added in the same transaction.
-pub fn add_center(curator: Curator, edit tx: Tx, system_id: Id<Systems>, new: NewCenter) {
+pub fn add_center(curator: WritingCurator, edit tx: Tx, system_id: Id<Systems>, new: NewCenter) {
   center = NewBody { name: new.name, kind: :central, radius_km: new.radius_km }
   _ = change(curator, edit tx, system_id, (change_tx, system) => {
     _ = insert_body(curator, edit change_tx, system, center)
   })
 }
 
-pub fn add_body(curator: Curator, edit tx: Tx, system_id: Id<Systems>, new: NewBody) -> Body {
+pub fn add_body(
+  curator: WritingCurator,
+  edit tx: Tx,
+  system_id: Id<Systems>,
+  new: NewBody,
+) -> Body {
   changed = change(curator, edit tx, system_id, (change_tx, system) => {
     vetting.check_addition(system, new)
     id = insert_body(curator, edit change_tx, system, new)
@@ -80,7 +85,7 @@ pub fn add_body(curator: Curator, edit tx: Tx, system_id: Id<Systems>, new: NewB
 }
 
 pub fn replace_body(
-  curator: Curator,
+  curator: WritingCurator,
   edit tx: Tx,
   system_id: Id<Systems>,
   id: Id<Bodies>,
@@ -98,7 +103,7 @@ pub fn replace_body(
   changed.after.body(id)
 }
 
-pub fn delete_body(curator: Curator, edit tx: Tx, system_id: Id<Systems>, id: Id<Bodies>) {
+pub fn delete_body(curator: WritingCurator, edit tx: Tx, system_id: Id<Systems>, id: Id<Bodies>) {
   plans.plan_afresh(edit tx)
   _ = change(curator, edit tx, system_id, (change_tx, system) => {
     vetting.check_deletion(system, id)
@@ -113,7 +118,7 @@ pub fn delete_body(curator: Curator, edit tx: Tx, system_id: Id<Systems>, id: Id
 
 // Returns the bodies that went, in order of id.
 pub fn delete_family(
-  curator: Curator,
+  curator: WritingCurator,
   edit tx: Tx,
   system_id: Id<Systems>,
   id: Id<Bodies>,
@@ -145,7 +150,7 @@ spec fn family_may_go(system_id: Id<Systems>, id: Id<Bodies>) -> Bool {
 }
 
 // This needn't go through `change`, since it leaves no system to check.
-pub fn delete_system(curator: Curator, edit tx: Tx, system_id: Id<Systems>) {
+pub fn delete_system(curator: WritingCurator, edit tx: Tx, system_id: Id<Systems>) {
   plans.plan_afresh(edit tx)
   access.lock_system(curator.caller, edit tx, system_id)
   if tx.one<Int>(
@@ -163,22 +168,28 @@ pub fn delete_system(curator: Curator, edit tx: Tx, system_id: Id<Systems>) {
 // These take the system that `change` handed it, and not an id. The claims in main.stet are proved
 // of each `Write` apart from its caller, so only that system is known to be the one that's locked.
 
-fn bodies_in(curator: Curator, system: Catalog) -> sql.Writable<Bodies, sql.Everyone> {
+fn bodies_in(curator: WritingCurator, system: Catalog) -> sql.Writable<Bodies, sql.Everyone> {
   access.bodies_to_edit(curator, system.id())
 }
 
-fn orbits_in(curator: Curator, system: Catalog) -> sql.Writable<Orbits, sql.Everyone> {
+fn orbits_in(curator: WritingCurator, system: Catalog) -> sql.Writable<Orbits, sql.Everyone> {
   access.orbits_to_edit(curator, system.id())
 }
 
-fn insert_body(curator: Curator, edit tx: Tx, system: Catalog, new: NewBody) -> Id<Bodies> {
+fn insert_body(curator: WritingCurator, edit tx: Tx, system: Catalog, new: NewBody) -> Id<Bodies> {
   row.required(tx.execute_one<Id<Bodies>>("""
     insert into {bodies_in(curator, system)} (system_id, name, kind, radius_km)
     values ({system.id()}, {new.name}, {new.kind}, {new.radius_km}) returning id
     """))
 }
 
-fn set_orbits(curator: Curator, edit tx: Tx, system: Catalog, body_id: Id<Bodies>, new: NewBody) {
+fn set_orbits(
+  curator: WritingCurator,
+  edit tx: Tx,
+  system: Catalog,
+  body_id: Id<Bodies>,
+  new: NewBody,
+) {
   system_id = system.id()
   var rows = new.transfers.map(transfer => {
     OrbitRow { system_id, body_id, starts_at: transfer.at, orbit: transfer.orbit }
@@ -192,6 +203,6 @@ fn set_orbits(curator: Curator, edit tx: Tx, system: Catalog, body_id: Id<Bodies
   _ = tx.insert_all(orbits_in(curator, system), rows)
 }
 
-fn delete_orbits(curator: Curator, edit tx: Tx, system: Catalog, body_id: Id<Bodies>) {
+fn delete_orbits(curator: WritingCurator, edit tx: Tx, system: Catalog, body_id: Id<Bodies>) {
   tx.execute("delete from {orbits_in(curator, system)} where body_id = {body_id}")
 }

@@ -4,7 +4,7 @@ import server/db
 import server/http
 import server/row_ids { Id }
 import server/verbs { Verbs }
-import ./access { Bearer, Presenter, Shows }
+import ./access { Bearer, ReadingPresenter, Shows }
 import ./catalog { Catalog }
 import ./chart
 import ./reports { Appearance, Named, StretchReport }
@@ -28,7 +28,7 @@ data CueReport {
 
 data Report is Json { show_id: Id<Shows>, passes: Bool, cues: List<CueReport> }
 
-fn check_show(reader: Presenter, request: http.Request, id: Id<Shows>) -> Report {
+fn check_show(reader: ReadingPresenter, request: http.Request, id: Id<Shows>) -> Report {
   // It's the report on the show that was asked for, in that show's own system.
   claim if succeeds {
     any report_on(_, _) returned report { identical(result, report) }

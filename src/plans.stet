@@ -2,7 +2,7 @@
 // test/rows_read.py checks them.
 import server/db { Tx }
 import server/row_ids { Id }
-import ./access { Bodies, Presenter }
+import ./access { Bodies, ReadingPresenter }
 import ./catalog { Catalog }
 
 // Call this before deleting bodies. Postgres may otherwise settle on a plan that suited earlier
@@ -12,7 +12,12 @@ pub fn plan_afresh(edit tx: Tx) { tx.execute("set local plan_cache_mode = force_
 
 // Returns a show that has a cue from or to one of these bodies. Each `order by` keeps Postgres to
 // that column's index, even where its statistics say that a scan would soon meet one.
-pub fn show_naming(reader: Presenter, edit tx: Tx, system: Catalog, ids: [Id<Bodies>]) -> Int? {
+pub fn show_naming(
+  reader: ReadingPresenter,
+  edit tx: Tx,
+  system: Catalog,
+  ids: [Id<Bodies>],
+) -> Int? {
   cues = access.cues(reader).where("system_id = {system.id()}")
   tx.one<Int>("select show_id from {cues} where from_id = any({ids}) order by from_id limit 1")
     else tx.one<Int>(

@@ -7,7 +7,7 @@ import server/http { Created }
 import server/row
 import server/row_ids { Id }
 import server/verbs { Verbs }
-import ./access { Author, Bearer, Bodies, Presenter, Shows, Systems }
+import ./access { WritingPresenter, Bearer, Bodies, ReadingPresenter, Shows, Systems }
 import ./catalog { Catalog, System }
 import ./request/fields { Name, Time }
 import ./request/pages { PageQuery }
@@ -53,9 +53,9 @@ data NewCue is Json {
   min_size_degrees: MinSize? = none,
 }
 
-type Cues = List<NewCue> where it.size <= max_cues
+type NewCues = List<NewCue> where it.size <= max_cues
 
-data NewShow is Json { title: Name, min_size_degrees: MinSize = scene.one_arcminute, cues: Cues }
+data NewShow is Json { title: Name, min_size_degrees: MinSize = scene.one_arcminute, cues: NewCues }
 
 data Heading is Json, Row {
   id: Id<Shows>,
@@ -77,7 +77,7 @@ pub data Show is Json {
 data CueRow is Row { show_id: Id<Shows>, system_id: Id<Systems>, number: Int, cue: Cue }
 
 fn list_shows(
-  reader: Presenter,
+  reader: ReadingPresenter,
   edit tx: Tx,
   system_id: Id<Systems>,
   query: PageQuery,
@@ -87,17 +87,22 @@ fn list_shows(
   pages.read(query, wanted => tx.page<Heading>(shows, "id", wanted))
 }
 
-pub fn load(reader: Presenter, edit tx: Tx, id: Id<Shows>) -> Show {
+pub fn load(reader: ReadingPresenter, edit tx: Tx, id: Id<Shows>) -> Show {
   Heading { id: _, system_id, author_id, title, min_size_degrees } = find(reader, edit tx, id)
   cues = tx.all<Cue>("select * from {access.cues(reader)} where show_id = {id} order by number")
   Show { id, system_id, author_id, title, min_size_degrees, cues }
 }
 
-fn find(reader: Presenter, edit tx: Tx, id: Id<Shows>) -> Heading {
+fn find(reader: ReadingPresenter, edit tx: Tx, id: Id<Shows>) -> Heading {
   error.found(tx.find<Heading>(access.shows(reader), id))
 }
 
-fn add_show(author: Author, edit tx: Tx, system_id: Id<Systems>, new: NewShow) -> Created<Show> {
+fn add_show(
+  author: WritingPresenter,
+  edit tx: Tx,
+  system_id: Id<Systems>,
+  new: NewShow,
+) -> Created<Show> {
   validate(new.cues, catalog.lock(author.caller, edit tx, system_id))
 
   author_id = access.account_id(author)
@@ -117,7 +122,7 @@ fn add_show(author: Author, edit tx: Tx, system_id: Id<Systems>, new: NewShow) -
   Created(load(author.caller, edit tx, id))
 }
 
-fn replace_show(editor: Author, edit tx: Tx, id: Id<Shows>, new: NewShow) -> Show {
+fn replace_show(editor: WritingPresenter, edit tx: Tx, id: Id<Shows>, new: NewShow) -> Show {
   system_id = find_to_edit(editor, edit tx, id).system_id
   validate(new.cues, catalog.lock(editor.caller, edit tx, system_id))
 
@@ -131,13 +136,13 @@ fn replace_show(editor: Author, edit tx: Tx, id: Id<Shows>, new: NewShow) -> Sho
 }
 
 // Its cues go with it.
-fn delete_show(editor: Author, edit tx: Tx, id: Id<Shows>) {
+fn delete_show(editor: WritingPresenter, edit tx: Tx, id: Id<Shows>) {
   _ = find_to_edit(editor, edit tx, id)
   tx.must_change("delete from {access.shows_to_edit(editor)} where id = {id}")
 }
 
 // Everyone can see that a show exists, so another's gets 403 and not 404.
-fn find_to_edit(editor: Author, edit tx: Tx, id: Id<Shows>) -> Heading {
+fn find_to_edit(editor: WritingPresenter, edit tx: Tx, id: Id<Shows>) -> Heading {
   if tx.find<Heading>(access.shows_to_edit(editor), id) is some(found) { return found }
   _ = find(editor.caller, edit tx, id)
   fail error.forbidden("Only its author or a curator may change a show.")
@@ -162,7 +167,7 @@ fn validate(cues: [NewCue], system: Catalog) {
 }
 
 fn insert_cues(
-  editor: Author,
+  editor: WritingPresenter,
   edit tx: Tx,
   system_id: Id<Systems>,
   show_id: Id<Shows>,

@@ -5,7 +5,7 @@ import server/db { Page, Tx }
 import server/http { Created }
 import server/row_ids { Id }
 import server/verbs { Verbs }
-import ./access { Bearer, Curator, Presenter, Systems }
+import ./access { Bearer, WritingCurator, ReadingPresenter, Systems }
 import ./catalog { System }
 import ./changes { NewCenter }
 import ./entry { Body }
@@ -24,7 +24,7 @@ pub fn add_routes(edit router: http.Router<Bearer>) {
   router.change("DELETE /systems/:system_id", changes.delete_system)
 }
 
-fn list_systems(reader: Presenter, query: PageQuery) -> Page<System> {
+fn list_systems(reader: ReadingPresenter, query: PageQuery) -> Page<System> {
   systems = access.systems(reader)
   pages.read(query, wanted => db.page<System>(systems, "id", wanted))
 }
@@ -32,7 +32,7 @@ fn list_systems(reader: Presenter, query: PageQuery) -> Page<System> {
 data NewSystem is Json { name: Name, epoch: Time, central_body: NewCenter }
 data WholeSystem is Json { id: Id<Systems>, name: Text, epoch: Moment, bodies: List<Body> }
 
-fn create_system(curator: Curator, edit tx: Tx, new: NewSystem) -> Created<WholeSystem> {
+fn create_system(curator: WritingCurator, edit tx: Tx, new: NewSystem) -> Created<WholeSystem> {
   system = tx.execute_one<System>("""
     insert into {access.systems_to_edit(curator)} (name, epoch) values ({new.name}, {new.epoch})
     on conflict (name) do nothing returning *
@@ -43,7 +43,7 @@ fn create_system(curator: Curator, edit tx: Tx, new: NewSystem) -> Created<Whole
   Created(show_system(curator.caller, edit tx, system.id))
 }
 
-fn show_system(reader: Presenter, edit tx: Tx, system_id: Id<Systems>) -> WholeSystem {
+fn show_system(reader: ReadingPresenter, edit tx: Tx, system_id: Id<Systems>) -> WholeSystem {
   found = catalog.load(reader, edit tx, system_id)
   WholeSystem {
     id: system_id,
@@ -57,7 +57,7 @@ data SystemChange is Json { name: Name, epoch: Time }
 
 // The epoch moves bodies along their first orbits. It has no bearing on who circles whom.
 fn update_system(
-  curator: Curator,
+  curator: WritingCurator,
   edit tx: Tx,
   system_id: Id<Systems>,
   new: SystemChange,

@@ -4,7 +4,7 @@ import server/db
 import server/http
 import server/row_ids { Id }
 import server/verbs { Verbs }
-import ./access { Bearer, Bodies, Presenter, Systems }
+import ./access { Bearer, Bodies, ReadingPresenter, Systems }
 import ./catalog { Catalog }
 import ./chart
 import ./reports { Named, StretchReport }
@@ -33,7 +33,7 @@ data TimelineQuery is http.Query {
 data Timeline is Json { from: Named, target: Named, stretches: List<StretchReport>, next: Moment? }
 
 fn show_timeline(
-  reader: Presenter,
+  reader: ReadingPresenter,
   request: http.Request,
   system_id: Id<Systems>,
   query: TimelineQuery,

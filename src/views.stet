@@ -5,7 +5,7 @@ import server/db
 import server/http
 import server/row_ids { Id }
 import server/verbs { Verbs }
-import ./access { Bearer, Bodies, Presenter, Systems }
+import ./access { Bearer, Bodies, ReadingPresenter, Systems }
 import ./catalog { Catalog }
 import ./chart
 import ./reports { Appearance, Named }
@@ -35,7 +35,7 @@ data ViewQuery is http.Query {
 data View is Json { from: Named, at: Moment, bodies: List<Appearance> }
 
 fn show_view(
-  reader: Presenter,
+  reader: ReadingPresenter,
   request: http.Request,
   system_id: Id<Systems>,
   query: ViewQuery,
@@ -73,7 +73,7 @@ data ChainQuery is http.Query { at: Time }
 data Chain is Json { at: Moment, chain: List<Named> }
 
 fn show_chain(
-  reader: Presenter,
+  reader: ReadingPresenter,
   request: http.Request,
   system_id: Id<Systems>,
   id: Id<Bodies>,
