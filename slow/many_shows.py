@@ -3,32 +3,28 @@
 
 Each has about a second. Run this as ten_seconds.py is run. It needs psql.
 """
-import time
+from support.filling import add_account, add_stage, analyze, fill, tour
+from support.service import TOKEN, ok, running, timed
+from support.systems import CUES
 
-from support.filling import add_account, add_system, analyze, fill, tour
-from support.service import TOKEN, ok, running
-
-AUTHORS, SHOWS, CUES = 300, 50, 1000
+AUTHORS, SHOWS = 300, 50
 
 
-def timed(name, method, path, body, token):
-    start = time.monotonic()
-    reply = ok(method, path, body, token)
-    seconds = time.monotonic() - start
-    print(f"{name}, {method}: {seconds:.2f} s", flush=True)
+def save_in_time(name, method, path, show, token):
+    reply, seconds = timed(method, path, show, token, label=f"{name}, {method}")
     assert len(reply["cues"]) == CUES and seconds < 1
 
 
 with running():
     tokens = {"presenter": add_account("presenter"), "curator": add_account("curator"), "admin": TOKEN}
-    home = add_system("Home")
+    home = add_stage("Home")
     draft = ok("POST", f"{home.path}/shows", tour(home, 1), tokens["presenter"])["id"]
 
     for systems in range(1, 31):
-        fill(add_system(f"Other {systems}"), AUTHORS, SHOWS, cues=1)
+        fill(add_stage(f"Other {systems}"), AUTHORS, SHOWS, cues=1)
         if systems in [2, 20, 30]:
             analyze()
             for role, token in tokens.items():
                 name = f"{role} beside {systems * AUTHORS * SHOWS} shows"
-                timed(name, "POST", f"{home.path}/shows", tour(home, CUES), token)
-                timed(name, "PUT", f"/shows/{draft}", tour(home, CUES), token)
+                save_in_time(name, "POST", f"{home.path}/shows", tour(home, CUES), token)
+                save_in_time(name, "PUT", f"/shows/{draft}", tour(home, CUES), token)

@@ -8,16 +8,12 @@ import math
 import random
 
 from support.service import call, ok, running
+from support.systems import EPOCH, add_body, add_system, stamp
 
-EPOCH = datetime.datetime(2030, 1, 1, tzinfo=datetime.timezone.utc)
 SECONDS = range(-4, 5)  # Transfers fall on few moments, so that they often coincide.
 MIN_SIZE = 3
 
 tally = collections.Counter()
-
-
-def stamp(second):
-    return (EPOCH + datetime.timedelta(seconds=second)).isoformat().replace("+00:00", "Z")
 
 
 def second_at(time):
@@ -232,13 +228,12 @@ def random_craft(name, parents):
 
 
 def try_system(name):
-    center = {"name": "Sun", "radius_km": 500_000}
-    system = ok("POST", "/systems", {"name": name, "epoch": stamp(0), "central_body": center})
-    path, sun = f"/systems/{system['id']}", system["bodies"][0]["id"]
-    bodies = {sun: {**center, "kind": "central"}}
+    sun = {"name": "Sun", "kind": "central", "radius_km": 500_000}
+    system = add_system(name, sun["radius_km"], sun["name"])
+    path, bodies = system.path, {system.sun: sun}
     for number in range(7):
         body = random_craft(f"Craft {number}", list(bodies))
-        bodies[ok("POST", f"{path}/bodies", body)["id"]] = body
+        bodies[add_body(system, body)] = body
 
     for _ in range(20):
         id = random.choice(list(bodies)[1:])
@@ -280,11 +275,11 @@ def try_system(name):
 def try_surface(name):
     """A lander's parent hides what's wholly below its horizon, and nothing else."""
     km = random.randint(1, 10**4)
-    system = ok("POST", "/systems", {"name": name, "epoch": stamp(0), "central_body": {"name": "Ground", "radius_km": km}})
-    path, ground = f"/systems/{system['id']}", system["bodies"][0]["id"]
+    system = add_system(name, km, sun_name="Ground")
+    path, ground = system.path, system.sun
     lander, star = [{**random_craft(each, [ground]), "transfers": []} for each in ["Lander", "Star"]]
     lander["orbit"]["radius_km"], star["orbit"]["radius_km"] = km, 10**7
-    eye, target = [ok("POST", f"{path}/bodies", body)["id"] for body in [lander, star]]
+    eye, target = [add_body(system, body) for body in [lander, star]]
     bodies = {ground: {"kind": "central"}, eye: lander, target: star}
 
     # Rounding may put the eye a meter up, which lowers the horizon and tilts it.

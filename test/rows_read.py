@@ -8,7 +8,7 @@ machine.
 import itertools
 import time
 
-from support.filling import add_account, add_chain, add_system, analyze, fill, psql, tour
+from support.filling import add_account, add_chain, add_stage, analyze, fill, psql, tour
 from support.service import TOKEN, call, ok, running
 
 AUTHORS, SHOWS = 30, 1000  # Each of these shows has one cue.
@@ -64,7 +64,7 @@ def delete_bodies(system):
 def delete_systems(system):
     delete_in_use(system)
     for size in [1] * REPEATS + [BODIES]:
-        other = add_system(next(names))
+        other = add_stage(next(names))
         add_chain(other, size)
         ok("DELETE", other.path)
 
@@ -75,7 +75,7 @@ def try_writes(write, is_analyzed):
         psql("""truncate show, cue;
             alter table show set (autovacuum_enabled = false);
             alter table cue set (autovacuum_enabled = false)""")
-        system = add_system(next(names))
+        system = add_stage(next(names))
         fill(system, authors=1, shows=2, cues=1)
         analyze()
         write(system)

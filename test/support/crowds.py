@@ -1,24 +1,14 @@
 """Systems in which every other body hides a target from the central one, and the nearest are buried."""
 import random
 
-from support.service import ok
+from support.systems import add_body, add_system, new_body, new_orbit
 
-EPOCH = "2030-01-01T00:00:00Z"
 HALF = 498
 
 
 def globe(name, radius, distance, degrees=0):
-    return lambda sun: {
-        "name": name,
-        "kind": "planet",
-        "radius_km": radius,
-        "orbit": {
-            "parent_id": sun,
-            "radius_km": distance,
-            "period_seconds": 1,  # So the crowd is the same at every whole second.
-            "angle_degrees": round(degrees % 360, 6),
-        },
-    }
+    """Its period is one second, so the crowd is the same at every whole second."""
+    return lambda sun: new_body(name, "planet", radius, new_orbit(sun, distance, 1, round(degrees % 360, 6)))
 
 
 def pairs():
@@ -44,7 +34,7 @@ def nest():
         yield globe(f"Buried {i}", 10**9 - i * 10**6, 2 * 10**9 - i * (10**6 - 1))
 
 
-def families():
+def clusters():
     """Each of a few outer bodies buries many, which are larger than the next outer one."""
     for i in range(30):
         radius = 10**9 - i * 10**6
@@ -64,16 +54,14 @@ def jumble():
         yield globe(f"Decoy {i}", sizes.randrange(10**6, 10**8), 10**10 + i * 10**6)
 
 
-CROWDS = [decoys, nest, pairs, families, jumble]
+CROWDS = [decoys, nest, pairs, clusters, jumble]
 
 
 def add_crowd(crowd):
-    """Returns the system's path, and the ids of its sun, an unburied body in front and the target."""
-    center = {"name": "Sun", "radius_km": 1}
-    system = ok("POST", "/systems", {"name": crowd.__name__, "epoch": EPOCH, "central_body": center})
-    path, sun = f"/systems/{system['id']}", system["bodies"][0]["id"]
+    """Returns the system, and the ids of an unburied body in front and the target."""
+    system = add_system(crowd.__name__)
     hiders = list(crowd())
     random.Random(1).shuffle(hiders)  # So that they take longer to sort.
     bodies = [globe("Shield", 10, 100), globe("Target", 1, 10**11), *hiders]
-    shield, target, *_ = [ok("POST", f"{path}/bodies", body(sun))["id"] for body in bodies]
-    return path, sun, shield, target
+    shield, target, *_ = [add_body(system, body(system.sun)) for body in bodies]
+    return system, shield, target

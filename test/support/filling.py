@@ -3,11 +3,10 @@ import collections
 import os
 import subprocess
 
-from support.service import ok
+from support.service import ok, timed
+from support.systems import System, add_body, add_system, new_body, new_orbit, stamp
 
-EPOCH = "2030-01-01T00:00:00Z"
-
-System = collections.namedtuple("System", "id path sun target")
+Stage = collections.namedtuple("Stage", [*System._fields, "target"])
 
 
 def psql(statement):
@@ -25,32 +24,35 @@ def add_account(role):
     return ok("POST", f"/accounts/{id}/token")["token"]
 
 
-def add_craft(path, name, parent):
-    orbit = {"parent_id": parent, "radius_km": 1000, "period_seconds": 60}
-    return ok("POST", f"{path}/bodies", {"name": name, "kind": "spacecraft", "radius_km": 1, "orbit": orbit})["id"]
+def add_craft(system, name, parent):
+    return add_body(system, new_body(name, "spacecraft", 1, new_orbit(parent, 1000, 60)))
 
 
-def add_system(name):
-    """It has a sun, and one craft as a target."""
-    center = {"name": "Sun", "radius_km": 1}
-    system = ok("POST", "/systems", {"name": name, "epoch": EPOCH, "central_body": center})
-    path, sun = f"/systems/{system['id']}", system["bodies"][0]["id"]
-    return System(system["id"], path, sun, add_craft(path, "Target", sun))
+def add_stage(name):
+    """A system with a sun, and one craft as a target for cues."""
+    system = add_system(name)
+    return Stage(*system, add_craft(system, "Target", system.sun))
 
 
 def add_chain(system, count):
     """The first craft circles the sun, and each of the rest the one before. Returns their ids."""
     ids = [system.sun]
     for number in range(count):
-        ids.append(add_craft(system.path, f"Craft {number}", ids[-1]))
+        ids.append(add_craft(system, f"Craft {number}", ids[-1]))
     return ids[1:]
 
 
-def tour(system, cues):
-    return {"title": "Tour", "cues": [{"at": EPOCH, "from_id": system.sun, "target_id": system.target}] * cues}
+def delete_chain_in_time(system, ids):
+    """Deleting the first craft's family takes just these craft, within ten seconds."""
+    reply, seconds = timed("DELETE", f"{system.path}/bodies/{ids[0]}/family", label=f"{len(ids)} bodies")
+    assert [body["id"] for body in reply["deleted"]] == ids and seconds < 10
 
 
-def fill(system, authors, shows, cues):
+def tour(stage, cues):
+    return {"title": "Tour", "cues": [{"at": stamp(0), "from_id": stage.sun, "target_id": stage.target}] * cues}
+
+
+def fill(stage, authors, shows, cues):
     """Each of some new presenters gets that many shows, whose cues are from the sun to the target."""
     psql(f"""
         with authors as (
@@ -58,8 +60,8 @@ def fill(system, authors, shows, cues):
           returning id
         ), shows as (
           insert into show (system_id, author_id, title, min_size_degrees)
-          select {system.id}, id, 'Tour', 0 from authors, generate_series(1, {shows}) returning id
+          select {stage.id}, id, 'Tour', 0 from authors, generate_series(1, {shows}) returning id
         )
         insert into cue (system_id, show_id, number, at, from_id, target_id)
-        select {system.id}, id, number, now(), {system.sun}, {system.target}
+        select {stage.id}, id, number, now(), {stage.sun}, {stage.target}
         from shows, generate_series(0, {cues - 1}) number""")

@@ -25,6 +25,15 @@ def ok(method, path, body=None, token=TOKEN):
     return reply
 
 
+def timed(method, path, body=None, token=TOKEN, label=None):
+    """Like `ok`, but it also prints and returns the seconds that the request took."""
+    start = time.monotonic()
+    reply = ok(method, path, body, token)
+    seconds = time.monotonic() - start
+    print(f"{label or f'{method} {path}'}: {seconds:.2f} s", flush=True)
+    return reply, seconds
+
+
 @contextlib.contextmanager
 def running():
     with open("server.log", "w") as log:
