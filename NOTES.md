@@ -60,5 +60,5 @@ These are the ones that neither SPEC.md nor README.md gives.
 - A radius is from 1 m to 10^12 km, a period is from 1 to 10^12 whole seconds, and a time is in the years 0 to 9999, in UTC. A time outside them that an earlier build saved still works, until it's replaced.
 - A system has up to 1,000 bodies and 2,000 transfers. A show has up to 1,000 cues, and an author up to 1,000 shows in each system.
 - A timeline's limit counts every moment up to `end`, even if the answer would stop sooner.
-- At the quotas, every timeline, check and deletion of a family answers within ten seconds, whatever was asked before. That's for a server that isn't otherwise busy.
+- The ten seconds in README.md hold whatever was asked before, on a server that isn't otherwise busy.
 - Saving or replacing a show takes about a second at most, in any role, however many other shows there are.

@@ -1,21 +1,29 @@
 # Orbits Within Orbits
 
-A planetarium service, over HTTP and on Postgres. Curators enter planets, moons and spacecraft, each on a circular orbit around a parent. Presenters ask for the view from any of them, find when a target can be seen, and have their shows checked for targets that are hidden or too small to see.
+This is a service for a planetarium whose presenters move the audience from one planet or moon to another. Curators enter planets, moons and spacecraft, each on a circular orbit around a parent. Presenters ask for the view from any of them, and find out when a target can be seen. Its main job is to check a show before it's given, and to report each cue whose target is hidden or too small to see.
+
+It's written in Stet, speaks JSON over HTTP, and keeps its data in Postgres 14 or later.
 
 ## Running it
 
-It needs Postgres 14 or later. This builds it, and serves it at http://127.0.0.1:8080 on a development database:
+Run these in the project's folder. The first line saves a secret token for the admin, in a file that git ignores. The second builds the service, starts a development database, and serves at http://127.0.0.1:8080. It prints `ready 8080`, and then keeps the terminal until you press Ctrl-C.
 
-    export ADMIN_TOKEN=$(openssl rand -hex 16)
+    echo "ADMIN_TOKEN=$(openssl rand -hex 16)" > .env
     stet run
 
-`stet release` builds it for production, where `DATABASE_URL` names the database. `HOST` and `PORT` say where to listen, and `HOSTS` lists the names that it answers to. Several copies can share a database. Don't run a build from before holds on today's database, since it ignores them.
+For production, build it with `stet release`. There, set `ADMIN_TOKEN`, and name the database in `DATABASE_URL`. `HOST` and `PORT` say where to listen, and `HOSTS` lists the names that it answers to. Several copies can share a database. Don't run a build from before holds on today's database, since it ignores them.
 
-## An eclipse
+## Checking a show
 
-With the same `ADMIN_TOKEN`, on an empty database:
+Open a second terminal in the same folder. The ids below are those of an empty database, and `--json` needs curl 7.82 or later.
 
-    api() { path=$1; shift; curl -s "127.0.0.1:8080$path" -H "Authorization: Bearer $ADMIN_TOKEN" "$@"; echo; }
+First read the admin's token, and define a function that sends a request with the token in `TOKEN`:
+
+    . ./.env
+    TOKEN=$ADMIN_TOKEN
+    api() { route=$1; shift; curl -s "127.0.0.1:8080$route" -H "Authorization: Bearer $TOKEN" "$@"; echo; }
+
+An admin may do whatever a curator may. This enters the Sun, the Earth, the Moon, and a probe that moves to the Moon:
 
     api /systems --json '{"name": "Sol", "epoch": "2030-01-01T00:00:00Z",
       "central_body": {"name": "Sun", "radius_km": 696000}}'
@@ -27,6 +35,13 @@ With the same `ADMIN_TOKEN`, on an empty database:
       "orbit": {"parent_id": 2, "radius_km": 6771, "period_seconds": 5550},
       "transfers": [{"at": "2030-01-04T00:00:00Z",
         "orbit": {"parent_id": 3, "radius_km": 1837, "period_seconds": 7060}}]}'
+
+A presenter gets a token from an admin, who adds an account and then asks for its token. That's only shown once. The admin is account 1, so this one is account 2:
+
+    api /accounts --json '{"name": "Pat", "role": "presenter"}'
+    TOKEN=$(api /accounts/2/token -X POST | cut -d '"' -f 4)
+
+Now, as that presenter, ask what the probe circles and what it sees. Then save a show of three cues, each of which looks from one body at another, and check it:
 
     api '/systems/1/bodies/4/chain?at=2030-01-05T00:00:00Z'
     api '/systems/1/view?from=4&at=2030-01-05T00:00:00Z'
@@ -67,9 +82,10 @@ To zoom, give a cue its own `min_size_degrees`, which replaces the show's for th
 
 ## Deleting a family
 
-A body's family is itself, every body whose first orbit is around it, and their families in turn. So a spacecraft belongs where it starts, even if it later leaves. This takes out the Earth, the Moon and the probe, once the show that names them has gone:
+A body's family is itself, every body whose first orbit is around it, and their families in turn. So a spacecraft belongs where it starts, even if it later leaves. This takes out the Earth, the Moon and the probe, once the show that names them has gone. A presenter can't change the sky, so it goes back to the admin's token:
 
     api /shows/1 -X DELETE
+    TOKEN=$ADMIN_TOKEN
     api /systems/1/bodies/2/family -X DELETE
 
     {"deleted": [{"id": 2, "name": "Earth"}, {"id": 3, "name": "Moon"}, {"id": 4, "name": "Probe"}]}
@@ -116,46 +132,49 @@ Each needs a bearer token. The roles are `presenter`, `curator` and `admin`, and
 - A name in a query that the route doesn't take is a 400 whose `field` is that name, and nothing changes.
 - A refusal has an `error`. A 400 names its `field`, unless the request as a whole can't be read, as when its body isn't a JSON object. A 409 has a `code`, such as `loop`, `in_use`, `name_taken` or `quota`.
 - A write that's repeated with the same `idempotency-key` header is done once, apart from making a token.
-- Nothing limits an account's share of the server, or how many replies are kept for a day under its idempotency keys.
 - `GET /healthz` needs no token, and ignores its query.
 
 NOTES.md has the finer rules, and the quotas.
 
+## Limits
+
+**Speed.** At the quotas, a timeline, a check or the deletion of a family answers within ten seconds. That holds for the optimized builds of `stet release`, `stet run --release` and `stet build`, where the slowest that we could make takes up to about 4 s of one core, on a processor with AVX2. **It doesn't hold under plain `stet run`,** whose development build is up to about ten times slower. There the slowest timelines take over 20 s, and one that reaches 30 s gets a 504.
+
+**Sharing.** Requests that run at once share the cores, and take longer. Nothing limits an account's share of the server, or how many replies are kept for a day under its idempotency keys.
+
+**Rounding.** Places are rounded to the meter, so rounding can decide a tie. A target that's exactly covered, or of exactly the least size, can pass at one second and fail at the next.
+
+A viewpoint on its parent's surface may be up to a meter above it, which lowers the horizon. On the Earth that's by up to 0.03 degrees, or about 8 seconds of a sunset. It matters more on a very small parent. From its surface, one of radius 1 km is 175 to 180 degrees across, and one of 10 m is 131 to 180.
+
 ## What's proved
 
-These hold for every input, in each call that returns.
+`stet prove` shows that these hold for every input, in each call that returns. They're about the rows that were read and the rounded places that the program works out, and not about the exact circles that were entered.
 
-They're about the places that the program works out, which are rounded to the meter, and not about the exact circles that were entered. **So rounding can decide a tie.** A target that's exactly covered, or of exactly the least size, can pass at one second and fail at the next.
+- **Chains.** In any sky that's accepted, every body has exactly one chain of parents to the central body at every moment, and that's the chain that's reported. A sky is only refused for a loop if it has one.
+- **Changes.** No route reaches a system's bodies or orbits to write them, through the functions that src/access.stet has today, without first calling for that system's lock. Unless the whole system is deleted, it's then read back and checked for loops, and a failure stops the commit.
+- **Places.** Each body has the size and the orbits that are in its rows. It's at its parent's place, plus the offset of the latest of its orbits to have begun.
+- **Surfaces.** A viewpoint whose orbit is at least as wide as its parent's radius is never inside that parent.
+- **Distances.** A distance is the length of the line between two places, to the nearest meter, and is the same from either end.
+- **Cues.** A cue passes just when its target is large enough and isn't hidden, at every second of its hold. So it fails if a nearer body covers the target, whatever its zoom. A show passes just when all of its cues do.
+- **Covering.** The line to a covered target's middle is blocked, and a body covers whatever is dead in line and looks no larger.
+- **Stretches.** They have every judged moment exactly once, in order, and agree with the view at that moment. A timeline only stops early after 1,000 whole stretches, and then `next` is the moment that follows.
+- **Views.** A view reports on every other body once. The body that's blamed does hide the target, and of the hiders that aren't buried in another, it has the nearest edge.
+- **Families.** The bodies that are picked for deletion are just the family, and no other body ever circles one of them. Cues aside, a family is only refused if it's the central body's, or a craft from outside transfers to it.
+- **Account 1.** A signed-in caller holds a stored token just when it isn't account 1.
 
-**Rounding can also decide the seconds around a rising or a setting.** A viewpoint on its parent's surface may be up to a meter above it, which lowers the horizon. That's by up to 0.03 degrees on the Earth, or about 8 seconds of a sunset. It's more on a smaller body, and up to 2.6 degrees on one whose radius is 1 km. So from its surface, a parent of radius 1 km is 175 to 180 degrees across, and one of 10 m is 131 to 180.
+## What's only tested
 
-- **In any sky that's accepted, every body has exactly one chain of parents to the central body, at every moment.** A sky is only refused for a loop if some body really has no chain at the moment that's named. The chain that's reported for a body is that chain.
-- **No route can skip the check for loops.** A route can only get at a system's bodies or orbits, to write them, in `changes.change` or to delete the whole system, and only once it has locked that system. After each change the system is read back and checked, and if that fails the transaction is made to fail. The proof knows which functions are called, and not what their SQL does. It doesn't cover a new way to those tables that's added to src/access.stet.
-- **The sky is the one that's stored.** Each body has the size, the first orbit and the transfers that are in the rows which were read, and each orbit is around the body that its row names.
-- **The bodies that are picked for deletion are just the body's family,** each once. **No body that stays ever circles one of them,** on its first orbit or after any transfer. Cues aside, a family is only refused if it's the central body's, or a craft from outside transfers to one of its bodies. The rest is only tested: that no other write slips in after the family is picked, that a cue which names one of them is found, and that just those bodies are deleted and listed.
-- **Every body is at its parent's place plus its current orbit's offset,** and the current orbit is the latest to have begun. Working out that offset, from the orbit's radius, period, angle and direction, is only tested.
-- **A viewpoint whose current orbit is at least as wide as its parent's radius is never inside that parent,** in a view, a timeline or a check. That it's within a meter of the surface when the two are equal, and inside on a narrower orbit, is only tested.
-- **A distance is the length of the line between two bodies' places, to the nearest meter,** and is the same from either end.
-- **A cue fails if a nearer body covers its target,** at any second of its hold and whatever its zoom. A show passes just when all of its cues do. A check is of the show that was asked for, in its own system, and has each cue at its own moment.
-- **A cue passes just when its target is large enough and isn't hidden, at each second of its hold.** Large enough is at least the cue's own least size, or else the show's. A third body hides the target if it's nearer and covers it, if the target is wholly inside it, or if the viewpoint's center is inside it. The viewpoint's own body hides nothing. Working out an apparent size is only tested.
-- **A held cue passes just when a cue without a hold, and otherwise the same, would pass at every second of it.**
-- **Stretches have every judged moment exactly once, in order, and agree with the view at that moment** on the hider and on being too small. Two in a row never have the same verdict. A cue's stretches cover its whole hold. A timeline's only stop early after 1,000 whole ones, and then `next` is the moment that follows. Making a timeline's query into its viewpoint, target and moments, and refusing a bad one, is only tested.
-- **The body that's blamed is the one in front.** It hides the target, and isn't buried in another that does. Of those, it has the nearest edge. A body with a further edge never blocks the view of one with a nearer edge, except where the two overlap.
-- **A view reports on every other body once.** It and a check give each target's own direction, distance, size and hider.
-- "Covers" is an exact formula in whole meters. It's proved that the line to a covered target's middle is blocked, and that a body covers whatever is dead in line and looks no larger. Beyond that, the formula is only tested, against tracing rays.
-- **A signed-in caller holds a stored token just when it isn't account 1.** That nothing but `ADMIN_TOKEN` is taken for account 1's, and looking up the other tokens, are only tested.
+`stet test --scripts` runs these tests. They try examples and random inputs, so they could miss a mistake.
 
-## What's only tested, or checked as it runs
+- **The SQL** is only tested. That includes saving what was sent, reading every row, locking, and finding the cues that name a body.
+- **Requests and replies** are only tested. That includes reading a request, refusing a bad one, the quotas, passing the rows and the query to the proved code, and writing JSON.
+- **The trigonometry** is only tested, which is an orbit's offset, a direction and an apparent size. So is lifting a viewpoint by no more than a meter, and the rest of the formula for covering. test/model.py compares the whole program with a plain model on random skies.
+- **Deleting the family that was picked** is only tested. The tests check that it goes whole or not at all, through crashes and other writes, that the reply lists it, and that every other body stays where it was.
+- **Access** is only tested. That includes each route's role, looking up a token, replacing one during a write, and the steps for ending a leak.
+- **Speed** is only tested. The scripts in test/ fill the quotas and count the rows that Postgres reads. Those in slow/ time the worst cases that we know, and have to be run by hand, as the top of slow/ten_seconds.py says.
 
-- The SQL is only tested: that it saves what was sent, reads all of a system's or a show's rows, keeps a write within its system, and takes a lock that makes changes wait their turn. So are reading a request, passing the rows that were read and a view's, a timeline's or a chain's query to the proved code, and writing JSON. test/model.py compares the built program with a plain model on random skies, and compares their timelines and held cues with a view at each moment.
-- A family is deleted in one transaction. That it goes whole or not at all is tested through crashes and lost replies, and against other writes at the same time. That every other body stays, and is where it was, is tested by test/model.py on random skies, before, at and after each transfer.
-- That a craft's transfers are read in order of time is checked each time they're used.
-- The database doesn't refuse a loop that another program writes. The loop check runs again for each view, timeline, chain and check, and those would then fail with 500 until a curator mended the loop. So would deleting a family, if the loop were of first orbits. A change has to leave no loop at all, so two loops that no one body can mend have to be mended in SQL.
-- The database checks each write. It keeps each parent and each cue's bodies in their own system, and each time in the years 0 to 9999, as it does the end of a hold. It allows a system only one central body, and a body only one orbit from any one moment. Each of those is tested with a bad write.
-- Directions, apparent sizes and an orbit's offset are tested, on examples and on generated values.
-- Roles are tested on every route, and so are unknown names in a query, and the limits on names and times. The limits on holds, zooms and timelines are tested at their edges, and so is a show that was saved before there were holds.
-- Each route that writes is tested against the replacement of its token, both just before and just after. The steps for ending a leak are tested against a thief who's at work at the same time.
-- test/largest.py fills the quotas, and test/crowds.py times the worst ways for a whole system to hide one target. At that size, the slowest view takes under a second.
-- test/rows_read.py counts the rows that Postgres reads, to check that neither saving a show nor deleting a body, a family or a system goes through other shows and their cues.
-- Deleting the largest family takes under a second in test/largest.py. So it does beside a million new cues in slow/many_cues.py, and beside two million after six refusals in slow/after_refusals.py. Saving or replacing 1,000 cues takes under 0.1 s beside 450,000 shows in slow/many_shows.py. The gate doesn't run slow/.
-- slow/ten_seconds.py, which the gate doesn't run, times the longest timeline and check in the slowest systems that we could make. Each takes up to about 4 s of one core, on a processor with AVX2, against a limit of ten. Several at once share the cores, and take longer.
+## What's checked as it runs
+
+- The database checks each write. It keeps each parent and each cue's bodies in their own system, and each time in the years 0 to 9999. It allows a system only one central body, and a body only one orbit from any one moment.
+- That a craft's transfers are in order of time is checked each time they're used.
+- The database doesn't refuse a loop that another program writes. That system's views, timelines, chains and checks would then fail with 500, and so would deleting a family if the loop were of first orbits. A curator can mend it if one body's change leaves no loop at all, and otherwise it has to be mended in SQL.
